@@ -1,0 +1,20 @@
+# Notes
+
+## Open questions about the spec
+- **What is a "tiny kink"?** We take it to be a corner where two runs meet that are each one step
+  long, unless they're two sides of a closed square. A short run between long ones has to be slid
+  to the end of one first. (The looser reading, that any short run can go, lets most puzzles fall
+  apart under the one key.)
+- **Is a loop inside another one "separate"?** We say no. The puzzle ends when every loop is a
+  rectangle that lies wholly outside the others.
+
+## Rules that must always hold
+1. Every row and every column holds exactly two corners.
+2. Two neighboring runs swap when their spans are separate or one lies strictly inside the other,
+   and at no other time.
+3. A refused move changes nothing, and a refused swap shows me the ends that interfere.
+4. Yarn never passes through yarn: no move knots, unknots, links, cuts or joins loops, and the
+   vertical run is always drawn on top.
+5. Every puzzle that I'm dealt starts tangled and can be solved.
+6. I'm told that I've finished exactly when the loops are plain and separate.
+7. Undo takes me back to just where I was, and a replay shows just the moves that I kept, in order.
