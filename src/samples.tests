@@ -1,0 +1,33 @@
+// Grids for the tests, and pictures of them.
+import ./grid { Grid }
+import ./runs { Run }
+
+// A picture has a word for each row, with a dot for an empty cell and a letter for a corner. The
+// letter names the loop: "aa.. aa.. ..bb ..bb" is two squares.
+pub fn from_picture(drawn: Str) -> Grid {
+  cells: List<List<u8>> = drawn.words().map(word => copy word.bytes)
+  Grid.of(cells.map(row => run_in(row)), transposed(cells).map(column => run_in(column)))
+}
+
+pub fn picture(tangle: Grid) -> Text {
+  words = tangle.rows.map(run => {
+    var word = ""
+    for column in 0..tangle.size() {
+      word.push(if run.ends_at(column) { 'a' + u8(run.yarn) } else { '.' })
+    }
+
+    word
+  })
+
+  words.join(" ")
+}
+
+pub fn transposed(cells: [List<u8>]) -> List<List<u8>> {
+  List.filled_by(cells.size, column => cells.map(row => row[column]))
+}
+
+fn run_in(line: [u8]) -> Run {
+  corners = List.filled_by(line.size, at => at).filter(at => line[at] != '.')
+  [low, high] = corners else panic("a line of the picture doesn't have two corners")
+  Run { low, high, yarn: line[low] - 'a' }
+}
