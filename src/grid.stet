@@ -123,3 +123,107 @@ pub fn step(at: Size, direction: Direction, size: Size) -> Size {
     :forward => if at == size - 1 { 0 } else { at + 1 }
   }
 }
+
+// The two runs that this line's run joins.
+pub fn Grid.legs(self, line: Line) -> (Run, Run) {
+  require line.at < @size()
+
+  run = @run(line)
+  axis = line.axis.across
+  (@run(Line { axis, at: run.low }), @run(Line { axis, at: run.high }))
+}
+
+// Whether the run is one step long, and isn't a side of a loop that has only four corners.
+pub fn Grid.is_slack(self, line: Line) -> Bool {
+  require line.at < @size()
+
+  (first, second) = @legs(line)
+  @run(line).is_short() and not first.has_span_of(second)
+}
+
+// Whether the run is slack, and meets another run that's one step long.
+pub fn Grid.has_kink(self, line: Line) -> Bool {
+  require line.at < @size()
+
+  (first, second) = @legs(line)
+  @is_slack(line) and (first.is_short() or second.is_short())
+}
+
+// Removes a slack run, and joins its legs into one. The grid loses a row and a column.
+pub fn Grid.without(self, line: Line) -> Grid {
+  require line.at < @size(), @is_slack(line)
+  claim result.size() == @size() - 1
+
+  @facing(line.axis).without_row(line.at).facing(line.axis)
+}
+
+fn Grid.without_row(self, gone: Size) -> Grid {
+  require gone < @size(), @is_slack(Line { axis: :row, at: gone })
+
+  Run { low: left, high: right, yarn } = @rows[gone]
+  joined = Run.between(@columns[left].other_end(gone), @columns[right].other_end(gone), yarn)
+  Grid {
+    rows: List.filled_by(@size() - 1, row => closed_up(@rows[skipping(row, gone)], left)),
+    columns: List.filled_by(@size() - 1, column => {
+      closed_up(if column == left { joined } else { @columns[skipping(column, right)] }, gone)
+    }),
+  }
+}
+
+// Moves each end that's beyond `gap` back by one.
+fn closed_up(run: Run, gap: Size) -> Run {
+  Run {
+    ..run,
+    low: if run.low > gap { run.low - 1 } else { run.low },
+    high: if run.high > gap { run.high - 1 } else { run.high },
+  }
+}
+
+// Where position `at` is when a gap is left at `gap`.
+fn skipping(at: Size, gap: Size) -> Size {
+  if at < gap { at } else { at + 1 }
+}
+
+// Puts a kink in place of a corner. Its short row is `new_row`, which is just above the corner's
+// row or just below it. The corner's column splits in two, and the corner goes to the half on the
+// side that `lean` names.
+pub fn Grid.kinked(self, corner: Cell, new_row: Size, lean: Direction) -> Grid {
+  require corner.column < @size(), @columns[corner.column].ends_at(corner.row)
+  require corner.row <= new_row <= corner.row + 1
+  claim result.size() == @size() + 1
+
+  left = corner.column
+  split = @columns[left]
+  right_end = if lean is :forward { corner.row } else { split.other_end(corner.row) }
+  left_end = split.other_end(right_end)
+  Grid {
+    rows: List.filled_by(@size() + 1, row => {
+      if row == new_row { return Run { low: left, high: left + 1, yarn: split.yarn } }
+      was = if row > new_row { row - 1 } else { row }
+      opened_up(@rows[was], if was == right_end { left } else { left + 1 })
+    }),
+    columns: List.filled_by(@size() + 1, column => {
+      if column == left or column == left + 1 {
+        end = if column == left { left_end } else { right_end }
+        return Run.between(new_row, skipping(end, new_row), split.yarn)
+      }
+
+      opened_up(@columns[if column > left { column - 1 } else { column }], new_row)
+    }),
+  }
+}
+
+// Moves each end that's at or beyond `gap` forward by one.
+fn opened_up(run: Run, gap: Size) -> Run {
+  Run { ..run, low: skipping(run.low, gap), high: skipping(run.high, gap) }
+}
+
+// A kink that's put in can always be shrunk, which gives the same grid back.
+pub proof fn shrinking_undoes_a_kink(tangle: Grid, corner: Cell, new_row: Size, lean: Direction) {
+  require corner.column < tangle.size(), tangle.columns[corner.column].ends_at(corner.row)
+  require corner.row <= new_row <= corner.row + 1
+
+  spec line = Line { axis: :row, at: new_row }
+  claim tangle.kinked(corner, new_row, lean).has_kink(line)
+  claim tangle.kinked(corner, new_row, lean).without(line) == tangle
+}

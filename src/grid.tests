@@ -15,3 +15,35 @@ test "a roll takes an edge line around to the other side" {
   expect tangle.rolled(:column, :back) == from_picture("a.a .aa aa.")
   expect picture(from_picture(nested).rolled(:column, :forward)) == "aa.. ..bb ..bb aa.."
 }
+
+test "a kink is a corner between two short runs" {
+  tangle = from_picture("aa. .aa a.a")
+  expect tangle.has_kink(Line { axis: :row, at: 0 })
+  expect tangle.has_kink(Line { axis: :column, at: 1 })
+  expect not tangle.has_kink(Line { axis: :row, at: 2 })
+}
+
+test "a short run between long ones is slack, but isn't a kink" {
+  tangle = from_picture("aa... ...bb ...bb .aa.. a.a..")
+  line = Line { axis: :row, at: 0 }
+  expect tangle.is_slack(line) and not tangle.has_kink(line)
+}
+
+test "a closed square has no kink" {
+  expect not from_picture("aa aa").has_kink(Line { axis: each(Axis.all), at: each(0, 1) })
+}
+
+test "shrinking a kink takes away a row and a column" {
+  tangle = from_picture("aa... .aa.. a.a.. ...bb ...bb")
+  line = Line { axis: each(Axis.all), at: 1 }
+  expect tangle.without(line) == from_picture("aa.. aa.. ..bb ..bb")
+}
+
+test "a corner can be kinked in four ways" {
+  square = from_picture("aa aa")
+  corner = Cell { row: 0, column: 0 }
+  expect square.kinked(corner, 0, :back) == from_picture("aa. a.a .aa")
+  expect square.kinked(corner, 0, :forward) == from_picture("aa. .aa a.a")
+  expect square.kinked(corner, 1, :back) == from_picture("a.a aa. .aa")
+  expect square.kinked(corner, 1, :forward) == from_picture(".aa aa. a.a")
+}
