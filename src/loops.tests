@@ -1,0 +1,29 @@
+import ./samples { from_picture }
+
+test "the plain loops are squares down the diagonal" {
+  expect plain(2) == from_picture("aa.. aa.. ..bb ..bb")
+}
+
+test "rectangles that are clear of each other are untangled" {
+  expect is_untangled(from_picture("aa aa"))
+  expect is_untangled(from_picture("..aa ..aa bb.. bb.."))
+  expect is_untangled(from_picture("a..a a..a .bb. .bb."))
+  expect is_untangled(from_picture("aa.. ..bb aa.. ..bb"))
+}
+
+test "a loop with a spare corner isn't plain, though nothing crosses" {
+  tangle = from_picture("aa. .aa a.a")
+  expect crossing_count(tangle) == 0 and not is_untangled(tangle)
+}
+
+test "a loop inside another isn't separate, though nothing crosses" {
+  tangle = from_picture("a..a .bb. .bb. a..a")
+  expect crossing_count(tangle) == 0 and not is_untangled(tangle)
+}
+
+test "rectangles that overlap aren't separate" {
+  for (drawn, crossings) in [(".bb. a..a .bb. a..a", 2), (".bb. a..a a..a .bb.", 4)] {
+    tangle = from_picture(drawn)
+    expect crossing_count(tangle) == crossings and not is_untangled(tangle)
+  }
+}
