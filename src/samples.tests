@@ -1,11 +1,13 @@
 // Grids for the tests, and pictures of them.
+import random
 import ./grid { Grid }
 import ./runs { Run }
 
 // A picture has a word for each row, with a dot for an empty cell and a letter for a corner. The
 // letter names the loop: "aa.. aa.. ..bb ..bb" is two squares.
-pub fn from_picture(drawn: Str) -> Grid {
-  cells: List<List<u8>> = drawn.words().map(word => copy word.bytes)
+pub fn from_picture(drawn: Str) -> Grid { from_cells(drawn.words().map(word => copy word.bytes)) }
+
+pub fn from_cells(cells: [List<u8>]) -> Grid {
   Grid.of(cells.map(row => run_in(row)), transposed(cells).map(column => run_in(column)))
 }
 
@@ -30,4 +32,17 @@ fn run_in(line: [u8]) -> Run {
   corners = List.filled_by(line.size, at => at).filter(at => line[at] != '.')
   [low, high] = corners else panic("a line of the picture doesn't have two corners")
   Run { low, high, yarn: line[low] - 'a' }
+}
+
+// A grid of any sort, which may be knotted or linked. It's all one color.
+pub fn shuffled(size: Size, seed: u32) -> Grid {
+  var rng = random.new(seed)
+  var firsts = List.filled_by(size, at => at), seconds = List.filled_by(size, at => at)
+  rng.shuffle(edit firsts)
+  while any row in 0..size { firsts[row] == seconds[row] } { rng.shuffle(edit seconds) }
+  rows = List.filled_by(size, row => {
+    List.filled_by(size, at => u8(if at == firsts[row] or at == seconds[row] { 'a' } else { '.' }))
+  })
+
+  from_cells(rows)
 }

@@ -1,0 +1,120 @@
+// The player's moves: which are allowed, and what each does.
+import ./grid { Axis, Cell, Direction, Grid, Line }
+import ./runs { Snag }
+
+// A push swaps a line with its neighbor on that side. If it has none, it rolls around to the
+// other edge.
+pub type Action = push(Direction) | shrink
+
+pub data Move { line: Line, action: Action }
+
+pub type Refusal =
+  | snagged(Snag, ends: List<Cell>)
+  | long_run    // The run is more than one step long, so it isn't part of a kink.
+  | long_legs   // The run is short, but both of the runs that it joins are long.
+  | plain_loop  // The run's loop has only four corners.
+
+// Whether pushing the line that way takes it off the edge of the grid.
+pub fn is_roll(line: Line, direction: Direction, size: Size) -> Bool {
+  line.at == if direction is :back { 0 } else { size - 1 }
+}
+
+// Where a line is after it has been pushed.
+pub fn landing(line: Line, direction: Direction, size: Size) -> Line {
+  require line.at < size
+
+  Line { ..line, at: grid.step(line.at, direction, size) }
+}
+
+// Returns none if the move is allowed.
+pub fn refusal(tangle: Grid, move: Move) -> Refusal? {
+  require move.line.at < tangle.size()
+
+  match move.action {
+    :push(direction) => push_refusal(tangle, move.line, direction)
+    :shrink => shrink_refusal(tangle, move.line)
+  }
+}
+
+fn push_refusal(tangle: Grid, line: Line, direction: Direction) -> Refusal? {
+  require line.at < tangle.size()
+
+  if is_roll(line, direction, tangle.size()) { return none }
+  neighbor = landing(line, direction, tangle.size())
+  snag = try runs.snag(tangle.run(line), tangle.run(neighbor))
+  :snagged(
+    snag,
+    interfering_ends(tangle, line, neighbor) + interfering_ends(tangle, neighbor, line),
+  )
+}
+
+// The ends of `line` that stop it from swapping with `other`.
+fn interfering_ends(tangle: Grid, line: Line, other: Line) -> List<Cell> {
+  require line.at < tangle.size(), other.at < tangle.size()
+
+  run = tangle.run(line)
+  var ends = List<Cell>()
+  if runs.interferes(run, run.low, tangle.run(other)) { ends.push(line.cell(run.low)) }
+  if runs.interferes(run, run.high, tangle.run(other)) { ends.push(line.cell(run.high)) }
+  ends
+}
+
+fn shrink_refusal(tangle: Grid, line: Line) -> Refusal? {
+  require line.at < tangle.size()
+
+  if tangle.has_kink(line) { return none }
+  (first, second) = tangle.legs(line)
+  if first.has_span_of(second) { return :plain_loop }
+  if tangle.run(line).is_short() { :long_legs } else { :long_run }
+}
+
+// The grid after a move that's allowed.
+pub fn after(tangle: Grid, move: Move) -> Grid {
+  require move.line.at < tangle.size(), refusal(tangle, move) is none
+
+  line = move.line
+  match move.action {
+    :push(direction) if is_roll(line, direction, tangle.size()) =>
+      tangle.rolled(line.axis, direction)
+    :push(:back) => tangle.swapped(Line { ..line, at: line.at - 1 })
+    :push(:forward) => tangle.swapped(line)
+    :shrink => tangle.without(line)
+  }
+}
+
+// Neighbors swap when their spans allow it, and at no other time. A refusal has ends to show, and
+// they're all corners of those two lines.
+pub proof fn swaps_follow_the_spans(tangle: Grid, line: Line, direction: Direction, other: Line) {
+  require line.at < tangle.size(), other.at < tangle.size(), other.axis == line.axis
+  require other.at == if direction is :back { line.at - 1 } else { line.at + 1 }
+
+  spec answer = refusal(tangle, Move { line, action: :push(direction) })
+  claim (answer is none) == runs.spans_allow_swap(tangle.run(line), tangle.run(other))
+  claim if answer is some(refused) {
+    refused is :snagged(_, ends) and ends.size >= 2 and every end in ends {
+      is_end_of(tangle, line, end) or is_end_of(tangle, other, end)
+    }
+  }
+}
+
+spec fn is_end_of(tangle: Grid, line: Line, cell: Cell) -> Bool {
+  line.at < tangle.size()
+    and (cell == line.cell(tangle.run(line).low) or cell == line.cell(tangle.run(line).high))
+}
+
+// A push can always be pushed back, which gives the same grid again.
+pub proof fn pushes_can_be_reversed(tangle: Grid, line: Line, direction: Direction) {
+  require line.at < tangle.size(), refusal(tangle, Move { line, action: :push(direction) }) is none
+
+  spec pushed = after(tangle, Move { line, action: :push(direction) })
+  spec back = push_back(line, direction, tangle.size())
+  claim refusal(pushed, back) is none
+  claim after(pushed, back) == tangle
+}
+
+// The move that reverses a push.
+pub fn push_back(line: Line, direction: Direction, size: Size) -> Move {
+  require line.at < size
+
+  Move { line: landing(line, direction, size), action: :push(direction.opposite) }
+}
