@@ -1,0 +1,23 @@
+import ./grid { Line }
+import ./samples { from_picture }
+
+const top_row = Line { axis: :row, at: 0 }
+const roll = Move { line: top_row, action: :push(:back) }
+const swap_down = Move { line: top_row, action: :push(:forward) }
+
+test "moves are recorded, and undone in turn" {
+  start = from_picture("a..a .bb. .bb. a..a")
+  var trail = Trail.new(start)
+  trail.play(swap_down)
+  trail.play(roll)
+  expect trail.moves == [swap_down, roll] and trail.end() == from_picture("a..a .bb. a..a .bb.")
+  expect trail.undo() == roll and trail.end() == from_picture(".bb. a..a .bb. a..a")
+  expect trail.undo() == swap_down and trail.end() == start
+  expect trail.undo() is none
+}
+
+test "a refused move isn't recorded" {
+  var trail = Trail.new(from_picture("aa. a.a .aa"))
+  expect trail.play(swap_down) fails :snagged(_, _)
+  expect trail.moves.is_empty() and trail.end() == trail.start()
+}
