@@ -55,6 +55,11 @@ pub fn Grid.of(take rows: List<Run>, take columns: List<Run>) -> Grid {
 // The number of rows, which is also the number of columns.
 pub fn Grid.size(self) -> Size { @rows.size }
 
+// Every row, and then every column.
+pub fn Grid.lines(self) -> List<Line> {
+  Axis.all.flat_map(axis => List.filled_by(@size(), at => Line { axis, at }))
+}
+
 pub fn Grid.run(self, line: Line) -> Run {
   require line.at < @size()
 

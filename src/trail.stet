@@ -47,3 +47,12 @@ pub fn Trail.undo(edit self) -> Move? {
   _ = @positions.pop()
   move
 }
+
+// Makes the trail begin one move earlier, at `before`.
+pub fn Trail.begin_at(edit self, take before: Grid, move: Move) {
+  proved require leads_to(before, move, @start())
+  claim @start() == before and @end() == (old self).end()
+
+  @positions.insert(0, before)
+  @moves.insert(0, move)
+}

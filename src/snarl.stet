@@ -1,0 +1,129 @@
+// Makes puzzles, by starting from plain loops and working backward.
+import random { Rng }
+import ./grid { Cell, Direction, Grid, Line }
+import ./loops
+import ./moves { Move }
+import ./trail { Trail }
+
+pub table Level  | title: Str       | loops: Size | size: Size {
+  stray_twist    | "Stray Twist"    | 1           | 5
+  dropped_stitch | "Dropped Stitch" | 1           | 7
+  two_ply        | "Two Ply"        | 2           | 8
+  pocket_tangle  | "Pocket Tangle"  | 1           | 10
+  cats_cradle    | "Cat's Cradle"   | 3           | 11
+  kittens_work   | "Kitten's Work"  | 2           | 13
+  birds_nest     | "Bird's Nest"    | 3           | 14
+  gordian_skein  | "Gordian Skein"  | 4           | 16
+}
+
+// A tangle, which is where its solution starts.
+pub type Puzzle { pub readonly solution: Trail }
+  // Every puzzle can be solved.
+  claim loops.is_untangled(@solution.end())
+
+// The kinks that are tried for each one that's kept.
+const kinks_to_try = 12
+
+// The most pushes that are spent on burying a kink.
+const pushes_per_kink = 10
+
+// Each of those is the best of this many, so that the snarl tightens without always taking one
+// path.
+const pushes_to_compare = 3
+
+// A slack run is a place to start, which is worth this many crossings to the player.
+const slack_penalty = 4
+
+// The same level and number always give the same puzzle.
+pub fn deal(level: Level, number: u32) -> Puzzle {
+  var rng = random.stream(number, Int(level))
+  var puzzle = Puzzle { solution: Trail.new(loops.plain(level.loops)) }
+  while puzzle.tangle().size() < level.size {
+    var best = puzzle.with_buried_kink(edit rng)
+    for _ in 1..kinks_to_try {
+      other = puzzle.with_buried_kink(edit rng)
+      if messiness(other.tangle()) > messiness(best.tangle()) { best = other }
+    }
+
+    puzzle = best
+  }
+
+  puzzle
+}
+
+pub fn Puzzle.tangle(self) -> read Grid { @solution.start() }
+
+// Adds a kink and pushes lines about, and returns the messiest stage of that.
+fn Puzzle.with_buried_kink(self, edit rng: Rng) -> Puzzle {
+  var current = copy self
+  current.add_kink(edit rng)
+  var best = copy current
+  for _ in 0..pushes_per_kink {
+    (line, direction) = current.choose_push(edit rng) else break
+    current.push(line, direction)
+    if messiness(current.tangle()) > messiness(best.tangle()) { best = current }
+  }
+
+  best
+}
+
+fn Puzzle.add_kink(edit self, edit rng: Rng) {
+  tangle = copy @tangle()
+  column = rng.below(tangle.size())
+  run = tangle.columns[column]
+  corner = Cell { row: if rng.chance(0.5) { run.low } else { run.high }, column }
+  new_row = corner.row + rng.below(2)
+  lean: Direction = if rng.chance(0.5) { :back } else { :forward }
+
+  proof grid.shrinking_undoes_a_kink(tangle, corner, new_row, lean)
+  shrink = Move { line: Line { axis: :row, at: new_row }, action: :shrink }
+  @solution.begin_at(tangle.kinked(corner, new_row, lean), shrink)
+}
+
+fn Puzzle.push(edit self, line: Line, direction: Direction) {
+  require line.at < @tangle().size()
+  require moves.refusal(@tangle(), Move { line, action: :push(direction) }) is none
+
+  tangle = copy @tangle()
+  proof moves.pushes_can_be_reversed(tangle, line, direction)
+  @solution.begin_at(
+    pushed(tangle, line, direction),
+    moves.push_back(line, direction, tangle.size()),
+  )
+}
+
+// Returns none if every push leads to a grid that the snarl has already been through.
+fn Puzzle.choose_push(self, edit rng: Rng) -> (Line, Direction)? {
+  var pushes = allowed_pushes(@tangle())
+  rng.shuffle(edit pushes)
+  var choices = List<(Line, Direction)>()
+  for (line, direction) in pushes {
+    if choices.size == pushes_to_compare { break }
+    if not @solution.positions.has(pushed(@tangle(), line, direction)) {
+      choices.push((line, direction))
+    }
+  }
+
+  choices.max_by(((line, direction)) => messiness(pushed(@tangle(), line, direction)))
+}
+
+fn pushed(tangle: Grid, line: Line, direction: Direction) -> Grid {
+  moves.after(tangle, Move { line, action: :push(direction) })
+}
+
+// Each swap and roll that's allowed, once.
+fn allowed_pushes(tangle: Grid) -> List<(Line, Direction)> {
+  var pushes = List<(Line, Direction)>()
+  for line in tangle.lines() {
+    if line.at == 0 { pushes.push((line, :back)) }
+    if moves.refusal(tangle, Move { line, action: :push(:forward) }) is none {
+      pushes.push((line, :forward))
+    }
+  }
+
+  pushes
+}
+
+fn messiness(tangle: Grid) -> Int {
+  loops.crossing_count(tangle) - slack_penalty * tangle.lines().count(line => tangle.is_slack(line))
+}

@@ -1,0 +1,21 @@
+test "a puzzle starts tangled, and its solution leads to its plain loops" (
+  level: Level,
+  number: u32,
+) {
+  set_time_limit(120s)
+  puzzle = deal(level, number)
+  expect puzzle.tangle().size() == level.size and loops.crossing_count(puzzle.tangle()) > 0
+
+  var played = Trail.new(puzzle.tangle())
+  for move in puzzle.solution.moves {
+    expect not loops.is_untangled(played.end())
+    played.play(move)
+  }
+
+  expect played.end() == loops.plain(level.loops)
+}
+
+test "a number stands for one puzzle" {
+  expect deal(:two_ply, 7) == deal(:two_ply, 7)
+  expect deal(:two_ply, 7).tangle() != deal(:two_ply, 8).tangle()
+}
