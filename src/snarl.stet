@@ -39,13 +39,9 @@ pub fn deal(level: Level, number: u32) -> Puzzle {
   var rng = random.stream(number, Int(level))
   var puzzle = Puzzle { solution: Trail.new(loops.plain(level.loops)) }
   while puzzle.tangle().size() < level.size {
-    var best = puzzle.with_buried_kink(edit rng)
-    for _ in 1..kinks_to_try {
-      other = puzzle.with_buried_kink(edit rng)
-      if messiness(other.tangle()) > messiness(best.tangle()) { best = other }
-    }
-
-    puzzle = best
+    tries = List.filled_by(kinks_to_try, _ => puzzle.with_buried_kink(edit rng))
+    puzzle = tries.max_by(each => (tightness(each.tangle()), messiness(each.tangle())))
+      else panic("no kink was tried")
   }
 
   puzzle
@@ -126,4 +122,25 @@ fn allowed_pushes(tangle: Grid) -> List<(Line, Direction)> {
 
 fn messiness(tangle: Grid) -> Int {
   loops.crossing_count(tangle) - slack_penalty * tangle.lines().count(line => tangle.is_slack(line))
+}
+
+// A tangle can be full of crossings and still fall apart at the first tug. This adds what's left
+// when all the slack has been pulled out to what's left after the best single push as well.
+fn tightness(tangle: Grid) -> Int {
+  core = without_slack(tangle)
+  var smallest = core.size()
+  for (line, direction) in allowed_pushes(core) {
+    smallest = min(smallest, without_slack(pushed(core, line, direction)).size())
+  }
+
+  core.size() + smallest
+}
+
+// A slack run can always be slid along until it makes a kink, so this much takes no thought.
+fn without_slack(take tangle: Grid) -> Grid {
+  while tangle.lines().first_where(line => tangle.is_slack(line)) is some(line) {
+    tangle = tangle.without(line)
+  }
+
+  tangle
 }

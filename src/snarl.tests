@@ -19,3 +19,10 @@ test "a number stands for one puzzle" {
   expect deal(:two_ply, 7) == deal(:two_ply, 7)
   expect deal(:two_ply, 7).tangle() != deal(:two_ply, 8).tangle()
 }
+
+test "past the first level, a puzzle doesn't fall apart when its slack is pulled out" {
+  set_time_limit(120s)
+  level = each(Level.all[1..])
+  tangle = deal(level, u32(each(0..4))).tangle()
+  expect without_slack(tangle).size() > 2 * level.loops
+}
