@@ -72,8 +72,8 @@ pub fn Grid.run(self, line: Line) -> Run {
 // The grid with its `axis` lines as the rows. Doing this twice gives the same grid back.
 fn Grid.facing(self, axis: Axis) -> Grid {
   match axis {
-    :row => self
-    :column => Grid { rows: @columns, columns: @rows }
+    :row => copy self
+    :column => Grid { rows: copy @columns, columns: copy @rows }
   }
 }
 

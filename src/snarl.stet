@@ -57,7 +57,7 @@ fn Puzzle.with_buried_kink(self, edit rng: Rng) -> Puzzle {
   for _ in 0..pushes_per_kink {
     (line, direction) = current.choose_push(edit rng) else break
     current.push(line, direction)
-    if messiness(current.tangle()) > messiness(best.tangle()) { best = current }
+    if messiness(current.tangle()) > messiness(best.tangle()) { best = copy current }
   }
 
   best

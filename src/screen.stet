@@ -1,0 +1,73 @@
+// The layout of the screen: the board, a sidebar with the score and the keys, and a message.
+import extra/term_ui as ui
+import extra/tui { Run, Style }
+import ./app { App }
+import ./board { Marks }
+import ./grid { Grid }
+import ./loops
+
+const sidebar_width = 27
+
+// A narrower terminal gives all of its width to the board.
+const min_columns_for_sidebar = 72
+
+const bold = Style { bold: true }
+const faint = Style { dim: true }
+
+pub data Scene {
+  tangle: Grid,
+  marks: Marks,
+  move_count: Size,
+  message: Text,
+  message_style: Style = Style {},
+  // Each is a key's name and what it does.
+  keys: List<(Text, Text)>,
+}
+
+pub fn draw(state: App, scene: Scene) {
+  ui.with_size((columns, _) => {
+    if columns >= min_columns_for_sidebar {
+      ui.row(height: :fill, gap: 1, () => {
+        yarn(state, scene)
+        sidebar(state, scene)
+      })
+    } else {
+      ui.label("{state.level.title}, {scene.move_count.with_noun("move", "moves")}", style: bold)
+      yarn(state, scene)
+    }
+
+    ui.column(height: :fixed(2), padding: (1, 0), () => {
+      ui.text(scene.message, style: scene.message_style)
+    })
+  })
+}
+
+fn yarn(state: App, scene: Scene) {
+  ui.with_size((columns, rows) => {
+    // The spacing suits the grid at its largest, so that it can be seen to shrink.
+    if board.spacing_for(state.level.size, columns, rows) is some(spacing) {
+      ui.canvas((edit frame) => board.draw(edit frame, scene.tangle, spacing, scene.marks))
+    } else {
+      ui.text("This puzzle needs a larger terminal. Any puzzle fits in 80 by 24.")
+    }
+  })
+}
+
+fn sidebar(state: App, scene: Scene) {
+  size = scene.tangle.size()
+  ui.panel("Loosen the Skein", width: :fixed(sidebar_width), padding: (1, 0), () => {
+    ui.label(state.level.title, style: bold)
+    ui.label("Level {Int(state.level) + 1}, no. {state.number}", style: faint)
+    ui.separator()
+    entry("Loops", faint, "{state.level.loops}")
+    entry("Grid", faint, "{size} → {2 * state.level.loops}")
+    entry("Crossings", faint, "{loops.crossing_count(scene.tangle)}")
+    entry("Moves", faint, "{scene.move_count}")
+    ui.separator()
+    for (key, purpose) in scene.keys { entry(key, bold, purpose) }
+  })
+}
+
+fn entry(name: Str, style: Style, value: Str) {
+  ui.styled_text([Run { text: name.pad_end(10), style }, Run { text: value }], wraps: false)
+}

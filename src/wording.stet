@@ -1,0 +1,52 @@
+// What the program says about moves.
+import ./board
+import ./game { Game, Notice }
+import ./grid { Cell, Line }
+import ./moves { Refusal }
+
+// Such as "row 3" or "column C".
+fn line_name(line: Line) -> Text { "{line.axis.name} {board.label(line)}" }
+
+// Such as "C3".
+fn cell_name(cell: Cell) -> Text {
+  board.label(Line { axis: :column, at: cell.column })
+    + board.label(Line { axis: :row, at: cell.row })
+}
+
+pub fn notice(shown: Notice, selected: Line) -> Text {
+  match shown {
+    :refused(reason) => refusal(reason)
+    :pushed_lengthwise => match selected.axis {
+      :row => "A row moves up or down, with w or s. To select a column, press ← or →."
+      :column => "A column moves sideways, with a or d. To select a row, press ↑ or ↓."
+    }
+    :no_kinks => "There are no kinks yet. Push lines until two short runs meet at a corner."
+    :nothing_to_undo => "There's nothing to undo."
+  }
+}
+
+fn refusal(reason: Refusal) -> Text {
+  match reason {
+    :snagged(snag, ends) => {
+      names = ends.map(end => cell_name(end))
+      listed = "{names[..names.size - 1].join(", ")} and {names[names.size - 1]}"
+      match snag {
+        :overlap => "Snagged at {listed}: each run has just one end inside the other's span."
+        :level_ends => "Snagged at {listed}: runs can't pass when their ends are level."
+      }
+    }
+    :long_run =>
+      "That run is too long. A kink ({board.kink_glyph}) is a corner between two runs of one step."
+    :long_legs =>
+      "Not a kink yet. Push this short run along until a run that it joins is short too."
+    :plain_loop => "That loop has only four corners, so it has no kink to shrink."
+  }
+}
+
+// What the player can do with the selected line.
+pub fn prompt(playing: Game) -> Text {
+  line = playing.selected
+  keys = if line.axis is :row { "w or s" } else { "a or d" }
+  kink = if playing.tangle().has_kink(line) { ", or shrink its kink with Space" } else { "" }
+  "Push {line_name(line)} with {keys}{kink}."
+}
