@@ -1,10 +1,11 @@
 // What the screen shows, and what each key does.
 import extra/term_ui as ui
 import extra/tui { Key, Style }
-import ./app { App }
+import ./app { App, Mode }
 import ./board { Marks }
 import ./game { Game }
 import ./grid { Axis, Direction }
+import ./replay { Replay }
 import ./screen { Scene }
 import ./wording
 
@@ -26,20 +27,41 @@ const playing_keys: List<(Text, Text)> = [
   ("q", "quit"),
 ]
 
-const solved_keys: List<(Text, Text)> = [("u", "undo"), ("q", "quit")]
+const solved_keys: List<(Text, Text)> = [("p", "replay it"), ("u", "undo"), ("q", "quit")]
+
+const replay_keys: List<(Text, Text)> = [
+  ("Space", "play or pause"),
+  ("← →", "step"),
+  ("Esc", "back"),
+  ("q", "quit"),
+]
+
+const time_per_move = 700ms
 
 // This runs again after every key or timer, so change the state only inside a handler, such as
 // `if ui.is_pressed(…)` or `if ui.every(…)`.
 pub fn show(edit state: App) {
+  match state.mode {
+    :playing => show_game(edit state)
+    :replaying(shown) => {
+      screen.draw(state, replay_scene(shown))
+      handle_replay(edit state.mode)
+    }
+  }
+
+  if ui.is_pressed(:char('q')) { ui.quit() }
+}
+
+fn show_game(edit state: App) {
   if state.game.is_solved() {
     screen.draw(state, solved_scene(state.game))
+    if ui.is_pressed(:char('p')) { state.mode = :replaying(Replay.new(state.game.trail)) }
   } else {
     screen.draw(state, playing_scene(state.game))
     handle_moves(edit state.game)
   }
 
   if ui.is_pressed(:char('u')) or ui.is_pressed(:backspace) { state.game.undo() }
-  if ui.is_pressed(:char('q')) { ui.quit() }
 }
 
 fn playing_scene(playing: Game) -> Scene {
@@ -72,6 +94,16 @@ fn solved_scene(solved: Game) -> Scene {
   }
 }
 
+fn replay_scene(shown: Replay) -> Scene {
+  Scene {
+    tangle: shown.tangle(),
+    marks: Marks { selected: shown.next_move()?.line },
+    move_count: shown.done,
+    message: wording.caption(shown),
+    keys: replay_keys,
+  }
+}
+
 fn handle_moves(edit playing: Game) {
   for heading in Heading.all {
     if ui.is_pressed(heading.arrow) { playing.select(heading.axis, heading.direction) }
@@ -82,4 +114,15 @@ fn handle_moves(edit playing: Game) {
 
   if ui.is_pressed(:char(' ')) { playing.shrink() }
   if ui.is_pressed(:tab) { playing.select_next_kink() }
+}
+
+fn handle_replay(edit mode: Mode) {
+  if edit mode is :replaying(shown) {
+    if shown.is_running and ui.every("replay", time_per_move) { shown.advance() }
+    if ui.is_pressed(:char(' ')) { shown.toggle() }
+    if ui.is_pressed(:left) { shown.step(:back) }
+    if ui.is_pressed(:right) { shown.step(:forward) }
+  }
+
+  if ui.is_pressed(:escape) { mode = :playing }
 }

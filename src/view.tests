@@ -8,6 +8,8 @@ import ./snarl { Level }
 const up = "\x1b[A"
 const down = "\x1b[B"
 const right = "\x1b[C"
+const left = "\x1b[D"
+const escape = "\x1b"
 const shift_down = "\x1b[1;2B"
 
 type Player { state: App, session: ui.Session = ui.Session.new((80, 24)) }
@@ -105,4 +107,42 @@ test "a screen of any size can be drawn" (columns: u8, rows: u8) {
 test "a terminal that's too small for the grid is told so" {
   var player = Player { state: App.new(:two_ply, 1), session: ui.Session.new((60, 8)) }
   expect player.press("").contains("needs a larger terminal")
+}
+
+fn Player.wait(edit self, time: Duration) -> Text {
+  @session.advance(time)
+  @frame().text()
+}
+
+// Solves a puzzle in three moves, with a refusal and a move that's undone along the way.
+fn finisher() -> Player {
+  var player = player_of("a...a .bb.. .b.b. ..bb. a...a")
+  expect player.press("wu{down}s").contains("Snagged")
+  expect player.press(" {up}{up}s{right}d").contains("Loose at last, in 3 moves")
+  player
+}
+
+test "a replay runs through the moves that were kept, and stops at the end" {
+  var player = finisher()
+  finished = copy player.state.game
+  expect player.press("p").contains("Move 1 of 3: shrink the kink in row 2.")
+  expect player.wait(time_per_move).contains("Move 2 of 3: swap row 1 with row 2.")
+  expect player.wait(time_per_move).contains("Move 3 of 3: roll column D around to the other side.")
+  expect player.wait(time_per_move).contains("That's the end")
+  expect player.session.next_timeout() is none
+  expect player.press(" ").contains("Move 1 of 3")
+  expect player.press(escape).contains("Loose at last") and player.state.game == finished
+}
+
+test "a replay can be paused, and stepped either way" {
+  var player = finisher()
+  expect player.press("p ").contains("(paused)") and player.wait(1m).contains("Move 1 of 3")
+  expect player.press(left).contains("Grid      5")
+  expect player.press(right).contains("Grid      4") and player.wait(1m).contains("Move 2 of 3")
+  expect player.press(right.repeat(5) + left).contains("Move 3 of 3")
+}
+
+test "a puzzle that isn't finished has no replay" {
+  var player = player_of("aa. .aa a.a")
+  expect player.press("p").contains("Push row 1")
 }

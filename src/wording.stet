@@ -2,7 +2,8 @@
 import ./board
 import ./game { Game, Notice }
 import ./grid { Cell, Line }
-import ./moves { Refusal }
+import ./moves { Move, Refusal }
+import ./replay { Replay }
 
 // Such as "row 3" or "column C".
 fn line_name(line: Line) -> Text { "{line.axis.name} {board.label(line)}" }
@@ -49,4 +50,20 @@ pub fn prompt(playing: Game) -> Text {
   keys = if line.axis is :row { "w or s" } else { "a or d" }
   kink = if playing.tangle().has_kink(line) { ", or shrink its kink with Space" } else { "" }
   "Push {line_name(line)} with {keys}{kink}."
+}
+
+// Announces the next move of a replay.
+pub fn caption(shown: Replay) -> Text {
+  move = shown.next_move() else return "That's the end. Space plays it again, and Esc goes back."
+  pause = if shown.is_running { "" } else { " (paused)" }
+  "Move {shown.done + 1} of {shown.trail.moves.size}: {describe(move, shown.tangle().size())}.{pause}"
+}
+
+fn describe(move: Move, size: Size) -> Text {
+  :push(direction) = move.action else return "shrink the kink in {line_name(move.line)}"
+  if moves.is_roll(move.line, direction, size) {
+    "roll {line_name(move.line)} around to the other side"
+  } else {
+    "swap {line_name(move.line)} with {line_name(moves.landing(move.line, direction, size))}"
+  }
 }
