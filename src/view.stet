@@ -1,12 +1,13 @@
 // What the screen shows, and what each key does.
 import extra/term_ui as ui
 import extra/tui { Key, Style }
-import ./app { App, Mode }
+import ./app { App, Mode, Request }
 import ./board { Marks }
 import ./game { Game }
 import ./grid { Axis, Direction }
 import ./replay { Replay }
 import ./screen { Scene }
+import ./snarl { Level }
 import ./wording
 
 // Up and down are for rows, and left and right are for columns.
@@ -24,10 +25,22 @@ const playing_keys: List<(Text, Text)> = [
   ("Space", "shrink a kink"),
   ("Tab", "next kink"),
   ("u", "undo"),
+  ("r", "start over"),
+  ("g", "show solution"),
+  ("n", "new puzzle"),
+  ("1 to {Level.all.size}", "change level"),
   ("q", "quit"),
 ]
 
-const solved_keys: List<(Text, Text)> = [("p", "replay it"), ("u", "undo"), ("q", "quit")]
+const solved_keys: List<(Text, Text)> = [
+  ("Enter", "next level"),
+  ("p", "replay it"),
+  ("u", "undo"),
+  ("r", "start over"),
+  ("n", "new puzzle"),
+  ("1 to {Level.all.size}", "change level"),
+  ("q", "quit"),
+]
 
 const replay_keys: List<(Text, Text)> = [
   ("Space", "play or pause"),
@@ -47,21 +60,48 @@ pub fn show(edit state: App) {
       screen.draw(state, replay_scene(shown))
       handle_replay(edit state.mode)
     }
+    :confirming(request) => {
+      screen.draw(state, playing_scene(state.game))
+      confirmation_dialog(edit state, request)
+    }
   }
 
-  if ui.is_pressed(:char('q')) { ui.quit() }
+  if ui.is_pressed(:char('q')) { state.request(:quit) }
+  if state.has_quit { ui.quit() }
 }
 
 fn show_game(edit state: App) {
   if state.game.is_solved() {
     screen.draw(state, solved_scene(state.game))
     if ui.is_pressed(:char('p')) { state.mode = :replaying(Replay.new(state.game.trail)) }
+    if ui.is_pressed(:enter) { state.request(:deal(state.next_level())) }
   } else {
     screen.draw(state, playing_scene(state.game))
     handle_moves(edit state.game)
   }
 
   if ui.is_pressed(:char('u')) or ui.is_pressed(:backspace) { state.game.undo() }
+  if ui.is_pressed(:char('g')) { state.mode = :replaying(Replay.new(state.puzzle.solution)) }
+  if ui.is_pressed(:char('r')) { state.request(:restart) }
+  if ui.is_pressed(:char('n')) { state.request(:deal(state.level)) }
+  for index, level in Level.all {
+    if ui.is_pressed(:char(Char(u8('1' + index)))) { state.request(:deal(level)) }
+  }
+}
+
+fn confirmation_dialog(edit state: App, request: Request) {
+  title = match request {
+    :restart => "Start over?"
+    :deal(_) => "Leave this puzzle?"
+    :quit => "Quit?"
+  }
+
+  ui.dialog("confirm", title, () => {
+    ui.text("The moves that you've made will be lost.")
+    if ui.is_pressed(:char('y'), help: "yes") { state.grant(request) }
+    if ui.is_pressed(:char('n'), help: "no") or ui.is_pressed(:escape) { state.mode = :playing }
+    ui.key_help()
+  })
 }
 
 fn playing_scene(playing: Game) -> Scene {
@@ -88,7 +128,7 @@ fn solved_scene(solved: Game) -> Scene {
     tangle: solved.tangle(),
     marks: Marks {},
     move_count,
-    message: "Loose at last, in {move_count.with_noun("move", "moves")}!",
+    message: "Loose at last, in {move_count.with_noun("move", "moves")}! Press p to replay it, or Enter to go on.",
     message_style: Style { color: :green, bold: true },
     keys: solved_keys,
   }

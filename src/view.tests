@@ -47,7 +47,7 @@ fn Player.make(edit self, move: Move) {
 
 test "each level fits in 80 by 24, and can be solved from the keyboard" {
   set_time_limit(120s)
-  var player = Player { state: App.new(each(Level.all), 1) }
+  var player = new_player(each(Level.all))
   solution = copy player.state.puzzle.solution.moves
   for move in solution {
     shown = player.press("")
@@ -145,4 +145,60 @@ test "a replay can be paused, and stepped either way" {
 test "a puzzle that isn't finished has no replay" {
   var player = player_of("aa. .aa a.a")
   expect player.press("p").contains("Push row 1")
+}
+
+fn new_player(level: Level) -> Player { Player { state: App.new(level, 1) } }
+
+test "Enter goes on to the next level, but only from a solved puzzle" {
+  var player = player_of("aa. .aa a.a")
+  expect player.press("\r").contains("Level 1, no. 1")
+  expect player.press(" \r").contains("Level 2, no. 2")
+  expect player.state.game == Game.new(snarl.deal(:dropped_stitch, 2).tangle())
+  expect App.new(:gordian_skein, 1).next_level() == :gordian_skein
+}
+
+test "n deals another puzzle, and a digit changes the level" {
+  var player = Player { state: App.new(:stray_twist, u32.max_value()) }
+  expect player.press("n").contains("Level 1, no. 0")
+  expect player.press("3").contains("Level 3, no. 1")
+  expect player.press("90").contains("Level 3, no. 1")
+}
+
+test "a stray key can't throw away a puzzle that's under way" {
+  var player = new_player(:stray_twist)
+  key = each("r", "n", "2", "q")
+  expect player.press("w" + key).contains("will be lost")
+  expect player.press("wqu" + each("n", escape)).contains("Moves     1")
+  expect player.state.mode is :playing and not player.session.has_quit()
+
+  _ = player.press(key + "y")
+  if key == "q" {
+    expect player.session.has_quit()
+  } else {
+    expect player.state.game == Game.new(player.state.puzzle.tangle())
+    expect (player.state.number == 1) == (key == "r")
+  }
+}
+
+test "watching a solution leaves the player's own moves as they were" {
+  var player = new_player(:two_ply)
+  expect player.press("wg").contains("Move 1 of")
+  expect player.press(right.repeat(player.state.puzzle.solution.moves.size))
+    .contains("Grid      4 → 4")
+  expect player.press(escape).contains("Moves     1")
+}
+
+test "whatever keys are pressed, undoing every move leads back to the puzzle" (choices: List<u8>) {
+  set_time_limit(120s)
+  var player = new_player(:stray_twist)
+  _ = player.frame()
+  for choice in choices {
+    events = player.session.active_events()
+    player.session.send_event(events[choice % events.size])
+    _ = player.wait(time_per_move)
+  }
+
+  var undone = copy player.state.game
+  while not undone.trail.moves.is_empty() { undone.undo() }
+  expect undone.tangle() == player.state.puzzle.tangle()
 }

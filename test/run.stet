@@ -28,10 +28,14 @@ fn main() {
   :started(child) = exec.start(program, options) else panic("it didn't start")
   terminal = Exec.stream(child, :input) else panic("it has no terminal")
   var screen = tui.Pane.new(80, 24, 0)
-  wait_for(terminal, edit screen, "Moves     0")
+  wait_for(terminal, edit screen, "Stray Twist")
+  terminal.add("8".bytes)  // The last level has the largest grid.
+  wait_for(terminal, edit screen, "Grid      16")
   terminal.add("w".bytes)
   wait_for(terminal, edit screen, "Moves     1")
   terminal.add("q".bytes)
+  wait_for(terminal, edit screen, "Quit?")
+  terminal.add("y".bytes)
 
   // Read to the end, since it can't end while the terminal's buffer is full.
   while tasks.limit_waits(10s, () => terminal.next()) is not none {}
