@@ -6,7 +6,7 @@ import ./snarl { Level, Puzzle }
 // Something that the player asked for, which gives up the moves that they've made.
 pub type Request = restart | deal(Level) | quit
 
-pub type Mode = playing | replaying(Replay) | confirming(Request)
+pub type Mode = playing | replaying(Replay) | confirming(Request) | reading_rules
 
 pub type App {
   pub readonly level: Level,

@@ -29,6 +29,7 @@ const playing_keys: List<(Text, Text)> = [
   ("g", "show solution"),
   ("n", "new puzzle"),
   ("1 to {Level.all.size}", "change level"),
+  ("?", "rules"),
   ("q", "quit"),
 ]
 
@@ -61,8 +62,12 @@ pub fn show(edit state: App) {
       handle_replay(edit state.mode)
     }
     :confirming(request) => {
-      screen.draw(state, playing_scene(state.game))
+      screen.draw(state, game_scene(state.game))
       confirmation_dialog(edit state, request)
+    }
+    :reading_rules => {
+      screen.draw(state, game_scene(state.game))
+      rules_dialog(edit state)
     }
   }
 
@@ -71,17 +76,17 @@ pub fn show(edit state: App) {
 }
 
 fn show_game(edit state: App) {
+  screen.draw(state, game_scene(state.game))
   if state.game.is_solved() {
-    screen.draw(state, solved_scene(state.game))
     if ui.is_pressed(:char('p')) { state.mode = :replaying(Replay.new(state.game.trail)) }
     if ui.is_pressed(:enter) { state.request(:deal(state.next_level())) }
   } else {
-    screen.draw(state, playing_scene(state.game))
     handle_moves(edit state.game)
   }
 
   if ui.is_pressed(:char('u')) or ui.is_pressed(:backspace) { state.game.undo() }
   if ui.is_pressed(:char('g')) { state.mode = :replaying(Replay.new(state.puzzle.solution)) }
+  if ui.is_pressed(:char('?')) { state.mode = :reading_rules }
   if ui.is_pressed(:char('r')) { state.request(:restart) }
   if ui.is_pressed(:char('n')) { state.request(:deal(state.level)) }
   for index, level in Level.all {
@@ -102,6 +107,19 @@ fn confirmation_dialog(edit state: App, request: Request) {
     if ui.is_pressed(:char('n'), help: "no") or ui.is_pressed(:escape) { state.mode = :playing }
     ui.key_help()
   })
+}
+
+fn rules_dialog(edit state: App) {
+  ui.dialog("rules", "How to play (Esc closes this)", width: :fixed(74), () => {
+    ui.text(wording.rules)
+    for key in [Key.escape, :enter, :char('?'), :char(' '), :char('q')] {
+      if ui.is_pressed(key) { state.mode = :playing }
+    }
+  })
+}
+
+fn game_scene(playing: Game) -> Scene {
+  if playing.is_solved() { solved_scene(playing) } else { playing_scene(playing) }
 }
 
 fn playing_scene(playing: Game) -> Scene {

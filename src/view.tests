@@ -202,3 +202,12 @@ test "whatever keys are pressed, undoing every move leads back to the puzzle" (c
   while not undone.trail.moves.is_empty() { undone.undo() }
   expect undone.tangle() == player.state.puzzle.tangle()
 }
+
+test "the rules are offered at the start, and fit on the screen" {
+  var player = new_player(:stray_twist)
+  expect player.press("").contains("Press ? for the rules")
+  shown = player.press("?w")
+  expect wording.rules.lines().all(line => shown.contains(line))
+  expect not player.press(escape).contains("How to play")
+  expect player.state.game.trail.moves.is_empty()
+}

@@ -1,9 +1,32 @@
-// What the program says about moves.
+// What the program says about the rules and the moves.
 import ./board
 import ./game { Game, Notice }
 import ./grid { Cell, Line }
 import ./moves { Move, Refusal }
 import ./replay { Replay }
+
+// This fits a dialog in 80 by 24. It names every key, since a narrow terminal has no sidebar.
+pub const rules = """
+  Untangle the yarn until every loop is a plain rectangle, outside
+  all the others. Each row and each column holds one run of yarn.
+
+  SWAP    Select a run with the arrows, and push it past its neighbor
+          with w a s d, or Shift and an arrow. Their spans have to be
+          separate, or one strictly inside the other:
+
+          ╭──╮          ╭────────╮       ╭─────X        X──╮
+                ╭──╮       ╭──╮             X─────╮     X─────╮
+          yes           yes              no             no
+
+  ROLL    Push a run off the edge, and it comes around the other side.
+
+  SHRINK  Two runs of one step meet at a kink (◆). Select either, or
+          press Tab, and Space takes it out. Short runs slide easily,
+          so make one and slide it to the end of a run that it joins.
+
+  u undo   r start over   g show solution   n new puzzle   1-8 level
+  When it's solved:   p replay   Enter next level          q quit
+  """
 
 // Such as "row 3" or "column C".
 fn line_name(line: Line) -> Text { "{line.axis.name} {board.label(line)}" }
@@ -49,7 +72,13 @@ pub fn prompt(playing: Game) -> Text {
   line = playing.selected
   keys = if line.axis is :row { "w or s" } else { "a or d" }
   kink = if playing.tangle().has_kink(line) { ", or shrink its kink with Space" } else { "" }
-  "Push {line_name(line)} with {keys}{kink}."
+  goal = if playing.trail.moves.is_empty() {
+    "\nPress ? for the rules. The goal is plain, separate loops."
+  } else {
+    ""
+  }
+
+  "Push {line_name(line)} with {keys}{kink}.{goal}"
 }
 
 // Announces the next move of a replay.
