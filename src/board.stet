@@ -25,7 +25,7 @@ const top_margin = 1
 const yarn_colors: [Color; 4] = [:numbered(38), :numbered(170), :numbered(71), :numbered(173)]
 
 pub const kink_glyph = "◆"
-pub const kink_style = Style { color: :yellow, bold: true }
+const kink_style = Style { color: :yellow, bold: true }
 const interfering_glyph = "X"
 const interfering_style = Style { color: :red, bold: true, reverse: true }
 const faint = Style { dim: true }
@@ -139,11 +139,12 @@ fn draw_corner(edit frame: Frame, layout: Layout, tangle: Grid, cell: Cell, mark
 
   row = Line { axis: :row, at: cell.row }
   column = Line { axis: :column, at: cell.column }
+  is_selected = marks.selected == row or marks.selected == column
   if tangle.has_kink(row) and tangle.has_kink(column) {
-    return layout.put(edit frame, cell, kink_glyph, kink_style)
+    // At a tight spacing, a short column is nothing but its corners.
+    return layout.put(edit frame, cell, kink_glyph, Style { ..kink_style, reverse: is_selected })
   }
 
-  is_selected = marks.selected == row or marks.selected == column
   glyph = corner_glyph(
     tangle.run(row).low == cell.column,
     tangle.run(column).low == cell.row,

@@ -48,6 +48,16 @@ test "ends that interfere are marked in a way that needs no color" {
   ]
 }
 
+test "a selected column that's all kinks still stands out" {
+  var frame = Frame.new((20, 5))
+  draw(edit frame, from_picture("aa. .aa a.a"), compact, Marks {
+    selected: Line { axis: :column, at: 1 },
+  })
+
+  expect frame.runs().sum(runs => runs.count(run => run.style.reverse and run.text == kink_glyph))
+    == 2
+}
+
 type DrawnSize = Int where 2 <= it <= 16
 
 test "any grid shows its corners, and the vertical run at each crossing" (
