@@ -1,6 +1,4 @@
 // Types into the built program, PROGRAM, on a terminal of its own, and checks what it draws.
-//
-// Keep this to starting, a key or two and quitting. Test whole screens with a ui.Session.
 import exec
 import net
 import settings
@@ -31,6 +29,11 @@ fn main() {
   wait_for(terminal, edit screen, "Stray Twist")
   terminal.add("8".bytes)  // The last level has the largest grid.
   wait_for(terminal, edit screen, "Grid      16")
+  terminal.add("g{"\x1b[C".repeat(100)}".bytes)  // No solution is that long.
+  wait_for(terminal, edit screen, "Grid      8 → 8")
+  wait_for(terminal, edit screen, "That's the end")
+  terminal.add("\x1b".bytes)
+  wait_for(terminal, edit screen, "Push row 1")
   terminal.add("w".bytes)
   wait_for(terminal, edit screen, "Moves     1")
   terminal.add("q".bytes)
