@@ -18,3 +18,18 @@
 5. Every puzzle that I'm dealt starts tangled and can be solved.
 6. I'm told that I've finished exactly when the loops are plain and separate.
 7. Undo takes me back to just where I was, and a replay shows just the moves that I kept, in order.
+
+## Other rules that a player would notice
+- A roll is never refused.
+- Two runs with ends that are level can't swap, even the twin sides of one rectangle. Only the level
+  ends are marked then.
+- An arrow across the selected run follows the yarn around the corner in that direction. The
+  selection goes with a pushed line, and returns with an undo.
+- A solved puzzle takes no more moves until one is undone.
+- Undone and refused moves aren't counted or replayed.
+- Starting over, leaving a puzzle or quitting with `q` asks first if there are moves to lose and the
+  puzzle isn't solved. Ctrl-C doesn't ask.
+- Watching a solution starts from the puzzle as it was dealt, and leaves the player's moves alone.
+  It's seldom the shortest.
+- Each new puzzle has the next number. Enter on the last level deals another of that level.
+- Below 72 columns the sidebar is hidden. If the grid doesn't fit at all, a message takes its place.
