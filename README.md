@@ -41,13 +41,14 @@ Two neighbors swap only if their spans are separate or one lies strictly inside 
 can't, the ends that interfere are marked with a red X. In a replay, Space pauses, ← and → step, and
 Esc goes back.
 
-A run of one step slides past any run that it isn't joined to. So make one, slide it until it forms
-a kink, and shrink that.
+A run of one step slides past any run whose ends aren't level with its own. So make one, slide it
+until it forms a kink, and shrink that.
 
 ## What's proved
-- Every row and column of every grid holds exactly two corners, and runs that meet have one color.
-- A swap is allowed exactly when the spans are separate or one is strictly inside the other, and no
-  code swaps two lines otherwise. A refused swap comes with at least two ends of those runs.
+- Every row and column of every grid holds exactly two corners, and the two runs at a corner have
+  one color.
+- A swap is allowed exactly when the spans are separate or one is strictly inside the other.
+  A refused swap comes with at least two ends of those runs.
 - A refused move changes neither the grid nor the record of moves. Undo restores the grid before
   the last move, and any push can be pushed back.
 - Every puzzle that's dealt has a solution, made of allowed moves, that ends in a finished grid.
