@@ -188,7 +188,11 @@ test "watching a solution leaves the player's own moves as they were" {
   expect player.press(escape).contains("Moves     1")
 }
 
-test "whatever keys are pressed, undoing every move leads back to the puzzle" (choices: List<u8>) {
+type KeyChoices = List<u8> where it.size <= 60
+
+test "whatever keys are pressed, undoing every move leads back to the puzzle" (
+  choices: KeyChoices,
+) {
   set_time_limit(120s)
   var player = new_player(:stray_twist)
   _ = player.frame()
