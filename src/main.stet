@@ -12,7 +12,7 @@ import ./view
 
 // Loosen the Skein: untangle a snarl of yarn into plain, separate loops.
 data Options {
-  level: LevelNumber = 1,  // how large a snarl to start with, from 1 to 8
+  level: LevelNumber = 1,  // how large a snarl to start with
   puzzle: u32?,            // which puzzle of that level, or else a random one
 }
 
