@@ -69,6 +69,50 @@ pub fn Grid.run(self, line: Line) -> Run {
   }
 }
 
+// The color of the corner in a cell, or none if the cell is empty or off the grid. Claims describe
+// a grid by this, as a player sees it, and not by the runs that the code works on.
+pub spec fn Grid.corner_at(self, row: Int, column: Int) -> Size? {
+  if not (0 <= row < @rows.size) { return none }
+  run = @rows[row]
+  if column == run.low or column == run.high { run.yarn } else { none }
+}
+
+// The same, for the cell where line `at` of that axis meets the line `across` it.
+pub spec fn Grid.corner_on(self, axis: Axis, at: Int, across: Int) -> Size? {
+  if axis is :row { @corner_at(at, across) } else { @corner_at(across, at) }
+}
+
+// Every row and every column has exactly two corners, which are the ends of its run.
+pub proof fn lines_have_two_corners(tangle: Grid, line: Line, across: Int) {
+  require line.at < tangle.size()
+
+  spec run = tangle.run(line)
+  claim run.low < run.high < tangle.size()
+  claim tangle.corner_on(line.axis, line.at, across)
+    == if across == run.low or across == run.high { some(run.yarn) } else { none }
+}
+
+// Grids with the same corners are the same, so a claim about every cell leaves nothing out.
+pub proof fn corners_decide_the_grid(a: Grid, b: Grid) {
+  require a.size() == b.size()
+  require every row in 0..a.size() {
+    every column in 0..a.size() { a.corner_at(row, column) == b.corner_at(row, column) }
+  }
+
+  claim a == b
+
+  prove every row, run in a.rows {
+    b.corner_at(row, run.low) == run.yarn and b.corner_at(row, run.high) == run.yarn
+  } by {
+    prove a.corner_at(row, run.low) == run.yarn and a.corner_at(row, run.high) == run.yarn
+  }
+
+  prove a.rows == b.rows
+  prove every column, run in a.columns { b.columns[column] == run } by {
+    prove b.rows[run.low].ends_at(column) and b.rows[run.high].ends_at(column)
+  }
+}
+
 // The grid with its `axis` lines as the rows. Doing this twice gives the same grid back.
 fn Grid.facing(self, axis: Axis) -> Grid {
   match axis {

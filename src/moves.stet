@@ -102,6 +102,53 @@ spec fn is_end_of(tangle: Grid, line: Line, cell: Cell) -> Bool {
     and (cell == line.cell(tangle.run(line).low) or cell == line.cell(tangle.run(line).high))
 }
 
+// A swap exchanges the corners of two neighbors, colors and all. Every other line stays as it was.
+pub proof fn a_swap_exchanges_two_lines(
+  tangle: Grid,
+  line: Line,
+  direction: Direction,
+  at: Size,
+  across: Size,
+) {
+  spec other = if direction is :back { line.at - 1 } else { line.at + 1 }
+  spec move = Move { line, action: :push(direction) }
+
+  require line.at < tangle.size(), 0 <= other < tangle.size(), refusal(tangle, move) is none
+
+  spec was = if at == line.at { other } else if at == other { line.at } else { at }
+  claim after(tangle, move).size() == tangle.size()
+  claim after(tangle, move).corner_on(line.axis, at, across)
+    == tangle.corner_on(line.axis, was, across)
+}
+
+// A roll is never refused. It takes the edge line to the far side, and the rest close up in order.
+pub proof fn a_roll_takes_the_edge_line_around(
+  tangle: Grid,
+  line: Line,
+  direction: Direction,
+  at: Size,
+  across: Size,
+) {
+  spec last = tangle.size() - 1
+
+  require line.at == if direction is :back { 0 } else { last }
+  require at <= last
+
+  spec move = Move { line, action: :push(direction) }
+  spec was = if at == last - line.at {
+    line.at
+  } else if direction is :back {
+    at + 1
+  } else {
+    at - 1
+  }
+
+  claim refusal(tangle, move) is none
+  claim after(tangle, move).size() == tangle.size()
+  claim after(tangle, move).corner_on(line.axis, at, across)
+    == tangle.corner_on(line.axis, was, across)
+}
+
 // A push can always be pushed back, which gives the same grid again.
 pub proof fn pushes_can_be_reversed(tangle: Grid, line: Line, direction: Direction) {
   require line.at < tangle.size(), refusal(tangle, Move { line, action: :push(direction) }) is none
