@@ -149,6 +149,44 @@ pub proof fn a_roll_takes_the_edge_line_around(
     == tangle.corner_on(line.axis, was, across)
 }
 
+// A kink is a block of four cells, of which three are corners. This one has two of them in `line`,
+// at `first` and the next position.
+spec fn is_kink(tangle: Grid, line: Line, first: Int) -> Bool {
+  corners_in_pair(tangle, line.axis, line.at, first) == 2
+    and (corners_in_pair(tangle, line.axis, line.at - 1, first) == 1
+      or corners_in_pair(tangle, line.axis, line.at + 1, first) == 1)
+}
+
+spec fn corners_in_pair(tangle: Grid, axis: Axis, at: Int, first: Int) -> Int {
+  (if tangle.corner_on(axis, at, first) is none { 0 } else { 1 })
+    + (if tangle.corner_on(axis, at, first + 1) is none { 0 } else { 1 })
+}
+
+// A line can be shrunk when it's part of a kink, and at no other time.
+pub proof fn only_kinks_shrink(tangle: Grid, line: Line) {
+  require line.at < tangle.size()
+  claim (refusal(tangle, Move { line, action: :shrink }) is none)
+    == any first in 0..tangle.size() { is_kink(tangle, line, first) }
+
+  prove is_kink(tangle, line, tangle.run(line).low) == tangle.has_kink(line)
+}
+
+// A shrink takes out the line, and lays the two lines that it joined on top of each other. Every
+// other corner stays, in the same order.
+pub proof fn a_shrink_merges_the_legs(tangle: Grid, line: Line, at: Size, across: Size) {
+  spec move = Move { line, action: :shrink }
+
+  require line.at < tangle.size(), refusal(tangle, move) is none
+
+  spec merged = tangle.run(line).low
+  spec was = if at < line.at { at } else { at + 1 }
+  spec same = tangle.corner_on(line.axis, was, across)
+  spec next = tangle.corner_on(line.axis, was, across + 1)
+  claim after(tangle, move).size() == tangle.size() - 1
+  claim after(tangle, move).corner_on(line.axis, at, across)
+    == if across < merged { same } else if across > merged { next } else { same else next }
+}
+
 // A push can always be pushed back, which gives the same grid again.
 pub proof fn pushes_can_be_reversed(tangle: Grid, line: Line, direction: Direction) {
   require line.at < tangle.size(), refusal(tangle, Move { line, action: :push(direction) }) is none
