@@ -1,6 +1,8 @@
 // The player's moves: which are allowed, and what each does.
+part yarn_is_safe
+
 import ./grid { Axis, Cell, Direction, Grid, Line }
-import ./runs { Snag }
+import ./runs { Run, Snag }
 
 // A push swaps a line with its neighbor on that side. If it has none, it rolls around to the
 // other edge.
@@ -29,6 +31,7 @@ pub fn landing(line: Line, direction: Direction, size: Size) -> Line {
 // Returns none if the move is allowed.
 pub fn refusal(tangle: Grid, move: Move) -> Refusal? {
   require move.line.at < tangle.size()
+  claim never panics
 
   match move.action {
     :push(direction) => push_refusal(tangle, move.line, direction)
@@ -71,6 +74,7 @@ fn shrink_refusal(tangle: Grid, line: Line) -> Refusal? {
 // The grid after a move that's allowed.
 pub fn after(tangle: Grid, move: Move) -> Grid {
   require move.line.at < tangle.size(), refusal(tangle, move) is none
+  claim never panics
 
   line = move.line
   match move.action {
