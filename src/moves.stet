@@ -106,6 +106,35 @@ spec fn is_end_of(tangle: Grid, line: Line, cell: Cell) -> Bool {
     and (cell == line.cell(tangle.run(line).low) or cell == line.cell(tangle.run(line).high))
 }
 
+// A refused swap lists each end that interferes, once, and no other cell. If any ends are level,
+// it's those. Otherwise it's the end of each run that's inside the other's span.
+pub proof fn refusals_list_just_the_ends_that_interfere(
+  tangle: Grid,
+  line: Line,
+  direction: Direction,
+  other: Line,
+  cell: Cell,
+) {
+  require line.at < tangle.size(), other.at < tangle.size(), other.axis == line.axis
+  require other.at == if direction is :back { line.at - 1 } else { line.at + 1 }
+
+  spec a = tangle.run(line)
+  spec b = tangle.run(other)
+  spec are_level = a.low == b.low or a.low == b.high or a.high == b.low or a.high == b.high
+  spec at = if line.axis is :row { cell.row } else { cell.column }
+  spec across = if line.axis is :row { cell.column } else { cell.row }
+  spec is_blamed = (at == line.at and is_in_the_way(a, across, b, are_level))
+    or (at == other.at and is_in_the_way(b, across, a, are_level))
+  claim if refusal(tangle, Move { line, action: :push(direction) }) is some(:snagged(snag, ends)) {
+    (snag is :level_ends) == are_level and ends.count_of(cell) == if is_blamed { 1 } else { 0 }
+  }
+}
+
+spec fn is_in_the_way(run: Run, end: Int, other: Run, are_level: Bool) -> Bool {
+  (end == run.low or end == run.high)
+    and if are_level { end == other.low or end == other.high } else { other.low < end < other.high }
+}
+
 // A swap exchanges the corners of two neighbors, colors and all. Every other line stays as it was.
 pub proof fn a_swap_exchanges_two_lines(
   tangle: Grid,
