@@ -1,5 +1,6 @@
 // How tangled a grid is, and what it looks like when it isn't.
-import ./grid { Grid }
+import ./grid { Direction, Grid, Line }
+import ./moves { Move }
 import ./runs { Run }
 
 // That many squares, down the diagonal.
@@ -38,6 +39,9 @@ pub fn is_untangled(tangle: Grid) -> Bool {
 }
 
 fn is_side_of_rectangle(tangle: Grid, run: Run) -> Bool {
+  require run.high < tangle.size()
+  claim never panics
+
   tangle.columns[run.low].has_span_of(tangle.columns[run.high])
 }
 
@@ -121,4 +125,33 @@ spec fn box_from(tangle: Grid, row: Int) -> Rectangle {
 pub proof fn nothing_crosses_when_untangled(tangle: Grid, row: Size, column: Size) {
   require row < tangle.size(), column < tangle.size(), is_untangled(tangle)
   claim not is_crossing(tangle, row, column)
+}
+
+// Whether some loop has more than four corners. Such a grid is never finished.
+pub spec fn has_spare_corner(tangle: Grid) -> Bool {
+  any run in tangle.rows { not is_side_of_rectangle(tangle, run) }
+}
+
+// Only a shrink can make a loop plain.
+pub proof fn pushes_keep_a_spare_corner(tangle: Grid, line: Line, direction: Direction) {
+  spec move = Move { line, action: :push(direction) }
+
+  require line.at < tangle.size(), moves.refusal(tangle, move) is none, has_spare_corner(tangle)
+
+  claim has_spare_corner(moves.after(tangle, move))
+
+  spec pushed = moves.after(tangle, move)
+  spec to = moves.landing(line, direction, tangle.size()).at
+  if tangle.rows.find_where(run => not is_side_of_rectangle(tangle, run)) is some(row) {
+    if line.axis is :column {
+      prove not is_side_of_rectangle(pushed, pushed.rows[row])
+    } else if moves.is_roll(line, direction, tangle.size()) {
+      prove not is_side_of_rectangle(pushed, pushed.rows[grid.step(row, direction, tangle.size())])
+    } else {
+      prove not is_side_of_rectangle(
+        pushed,
+        pushed.rows[if row == line.at { to } else if row == to { line.at } else { row }],
+      )
+    }
+  }
 }

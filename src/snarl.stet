@@ -20,6 +20,8 @@ pub table Level  | title: Str       | loops: Size | size: Size {
 pub type Puzzle { pub readonly solution: Trail }
   // Every puzzle can be solved.
   claim loops.is_untangled(@solution.end())
+  // It isn't finished until the last move of its solution, so a player can make them all.
+  claim every i in 0..@solution.moves.size { loops.has_spare_corner(@solution.positions[i]) }
 
 // The kinks that are tried for each one that's kept.
 const kinks_to_try = 12
@@ -36,9 +38,15 @@ const slack_penalty = 4
 
 // The same level and number always give the same puzzle.
 pub fn deal(level: Level, number: u32) -> Puzzle {
+  claim not loops.is_untangled(result.tangle())
+  claim result.tangle().size() == level.size and result.solution.end() == loops.plain(level.loops)
+
   var rng = random.stream(number, Int(level))
   var puzzle = Puzzle { solution: Trail.new(loops.plain(level.loops)) }
   while puzzle.tangle().size() < level.size {
+    invariant puzzle.tangle().size() <= level.size
+      and puzzle.solution.end() == loops.plain(level.loops)
+
     tries = List.filled_by(kinks_to_try, _ => puzzle.with_buried_kink(edit rng))
     puzzle = tries.max_by(each => (tightness(each.tangle()), messiness(each.tangle())))
       else panic("no kink was tried")
@@ -51,10 +59,18 @@ pub fn Puzzle.tangle(self) -> read Grid { @solution.start() }
 
 // Adds a kink and pushes lines about, and returns the messiest stage of that.
 fn Puzzle.with_buried_kink(self, edit rng: Rng) -> Puzzle {
+  claim result.tangle().size() == @tangle().size() + 1 and result.solution.end() == @solution.end()
+
   var current = copy self
   current.add_kink(edit rng)
   var best = copy current
   for _ in 0..pushes_per_kink {
+    invariant current.tangle().size() == @tangle().size() + 1
+      and current.solution.end() == @solution.end()
+    invariant best.tangle().size() == @tangle().size() + 1
+      and best.solution.end() == @solution.end()
+    invariant not current.solution.moves.is_empty()
+
     (line, direction) = current.choose_push(edit rng) else break
     current.push(line, direction)
     if messiness(current.tangle()) > messiness(best.tangle()) { best = copy current }
@@ -64,6 +80,9 @@ fn Puzzle.with_buried_kink(self, edit rng: Rng) -> Puzzle {
 }
 
 fn Puzzle.add_kink(edit self, edit rng: Rng) {
+  claim @tangle().size() == (old self).tangle().size() + 1 and not @solution.moves.is_empty()
+  claim @solution.end() == (old self).solution.end()
+
   tangle = copy @tangle()
   column = rng.below(tangle.size())
   run = tangle.columns[column]
@@ -79,8 +98,12 @@ fn Puzzle.add_kink(edit self, edit rng: Rng) {
 fn Puzzle.push(edit self, line: Line, direction: Direction) {
   require line.at < @tangle().size()
   require moves.refusal(@tangle(), Move { line, action: :push(direction) }) is none
+  proved require not @solution.moves.is_empty()
+  claim @tangle().size() == (old self).tangle().size() and not @solution.moves.is_empty()
+  claim @solution.end() == (old self).solution.end()
 
   tangle = copy @tangle()
+  proof loops.pushes_keep_a_spare_corner(tangle, line, direction)
   proof moves.pushes_can_be_reversed(tangle, line, direction)
   @solution.begin_at(
     pushed(tangle, line, direction),

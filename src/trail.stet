@@ -52,6 +52,7 @@ pub fn Trail.undo(edit self) -> Move? {
 pub fn Trail.begin_at(edit self, take before: Grid, move: Move) {
   proved require leads_to(before, move, @start())
   claim @start() == before and @end() == (old self).end()
+  claim @positions == [before] + old @positions and @moves == [move] + old @moves
 
   @positions.insert(0, before)
   @moves.insert(0, move)
