@@ -14,15 +14,31 @@ pub type Game {
 }
   claim @selected.at < @trail.end().size()
 
-pub fn Game.new(take start: Grid) -> Game { Game { trail: Trail.new(start) } }
+pub fn Game.new(take start: Grid) -> Game {
+  claim result.trail.positions == [start] and result.notice is none
 
-pub fn Game.tangle(self) -> read Grid { @trail.end() }
+  Game { trail: Trail.new(start) }
+}
 
-pub fn Game.is_solved(self) -> Bool { loops.is_untangled(@tangle()) }
+pub fn Game.tangle(self) -> read Grid {
+  claim @trail.positions.last() == result
+
+  @trail.end()
+}
+
+pub fn Game.is_solved(self) -> Bool {
+  claim result == (loops.loops_are_plain(@tangle()) and loops.loops_are_separate(@tangle()))
+
+  proof loops.untangled_means_plain_and_separate(@tangle())
+  loops.is_untangled(@tangle())
+}
 
 // Selects the next line of that axis. From a line of the other axis, it follows the yarn around
 // the corner that lies in that direction.
 pub fn Game.select(edit self, axis: Axis, direction: Direction) {
+  claim never panics
+  claim @trail == old @trail and @selected.axis == axis and @notice is none
+
   run = @tangle().run(@selected)
   at = if axis == @selected.axis {
     grid.step(@selected.at, direction, @tangle().size())
@@ -37,6 +53,10 @@ pub fn Game.select(edit self, axis: Axis, direction: Direction) {
 }
 
 pub fn Game.select_next_kink(edit self) {
+  claim never panics
+  claim @trail == old @trail
+  claim if @notice is none { @tangle().has_kink(@selected) } else { @selected == old @selected }
+
   kinks = List
     .filled_by(@tangle().size(), at => Line { axis: :row, at })
     .filter(line => @tangle().has_kink(line))
@@ -52,6 +72,17 @@ pub fn Game.select_next_kink(edit self) {
 
 // Pushes the selected line, if it's of that axis. The selection goes with it.
 pub fn Game.push(edit self, axis: Axis, direction: Direction) {
+  claim never panics
+  claim if axis == old @selected.axis {
+    follows_try(old self, :push(direction), self)
+  } else {
+    self == Game { ..old self, notice: :pushed_lengthwise }
+  }
+
+  claim if @notice is none {
+    @selected == moves.landing(old @selected, direction, @tangle().size())
+  }
+
   if axis != @selected.axis {
     @notice = :pushed_lengthwise
     return
@@ -62,6 +93,9 @@ pub fn Game.push(edit self, axis: Axis, direction: Direction) {
 
 // Shrinks the selected kink. The selection goes to the run that its legs have become.
 pub fn Game.shrink(edit self) {
+  claim never panics
+  claim follows_try(old self, :shrink, self)
+
   @play(:shrink, Line { axis: @selected.axis.across, at: @tangle().run(@selected).low })
 }
 
@@ -79,6 +113,9 @@ fn Game.play(edit self, action: Action, selected_after: Line) {
 
 // The selection goes back to where it was before the move.
 pub fn Game.undo(edit self) {
+  claim never panics
+  claim follows_undo(old self, self)
+
   move = @trail.undo() else {
     @notice = :nothing_to_undo
     return
@@ -86,4 +123,31 @@ pub fn Game.undo(edit self) {
 
   @selected = move.line
   @notice = none
+}
+
+// Whether `next` is the game after the player has tried that action on the selected line. If it's
+// allowed, just that move is made and recorded. If not, nothing changes but the notice.
+pub spec fn follows_try(before: Game, action: Action, next: Game) -> Bool {
+  move = Move { line: before.selected, action }
+  match moves.refusal(before.tangle(), move) {
+    some(reason) => next == Game { ..before, notice: :refused(reason) }
+    none => next.trail.moves == before.trail.moves + [move]
+      and next.trail.positions == before.trail.positions + [moves.after(before.tangle(), move)]
+      and next.notice is none
+  }
+}
+
+// Whether `next` is the game with its last move taken back, if it had one.
+pub spec fn follows_undo(before: Game, next: Game) -> Bool {
+  last = before.trail.moves.last() else return next == Game { ..before, notice: :nothing_to_undo }
+  next.trail.moves + [last] == before.trail.moves
+    and next.trail.positions + [before.tangle()] == before.trail.positions
+    and next.selected == last.line
+    and next.notice is none
+}
+
+// Undo takes the player back to just where they were: the grid, the selection and the moves before.
+pub proof fn undo_reverses_a_move(before: Game, action: Action, played: Game, undone: Game) {
+  require follows_try(before, action, played), played.notice is none, follows_undo(played, undone)
+  claim undone == Game { ..before, notice: none }
 }

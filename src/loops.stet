@@ -64,7 +64,7 @@ spec fn is_plain_loop(tangle: Grid, box: Rectangle) -> Bool {
 }
 
 // Whether each row's run is the top or the bottom of a plain loop.
-spec fn loops_are_plain(tangle: Grid) -> Bool {
+pub spec fn loops_are_plain(tangle: Grid) -> Bool {
   every row in 0..tangle.size() {
     any box: Rectangle {
       is_plain_loop(tangle, box) and (row == box.top or row == box.bottom)
@@ -73,7 +73,7 @@ spec fn loops_are_plain(tangle: Grid) -> Bool {
 }
 
 // Whether no cell is on or inside two plain loops.
-spec fn loops_are_separate(tangle: Grid) -> Bool {
+pub spec fn loops_are_separate(tangle: Grid) -> Bool {
   every a: Rectangle {
     every b: Rectangle {
       if is_plain_loop(tangle, a) and is_plain_loop(tangle, b) and share_a_cell(a, b) { a == b }
