@@ -12,7 +12,11 @@ pub type Replay {
 }
   claim @done <= @trail.moves.size
 
-pub fn Replay.new(take recorded: Trail) -> Replay { Replay { trail: recorded } }
+pub fn Replay.new(take recorded: Trail) -> Replay {
+  claim result.trail == recorded and result.done == 0 and result.tangle() == recorded.positions[0]
+
+  Replay { trail: recorded }
+}
 
 pub fn Replay.tangle(self) -> read Grid { @trail.positions[@done] }
 
@@ -28,12 +32,32 @@ pub fn Replay.advance(edit self) {
 
   claim @trail == old @trail
 
+  // It goes through the moves in order, and reaches the last.
+  claim @done == min(old @done + 1, @trail.moves.size)
+  claim @is_running == (old @is_running and @done < @trail.moves.size)
+
   if @done < @trail.moves.size { @done += 1 }
   if @done == @trail.moves.size { @is_running = false }
 }
 
 // Pauses, and goes one move in that direction if there is one.
 pub fn Replay.step(edit self, direction: Direction) {
+  claim @trail == old @trail and not @is_running
+  claim @done == match direction {
+    :back => max(old @done - 1, 0)
+    :forward => min(old @done + 1, @trail.moves.size)
+  }
+
+  // Either way, one recorded move is all that lies between the grids that are shown.
+  claim if @done > old @done {
+    trail.leads_to((old self).tangle(), @trail.moves[old @done], @tangle())
+  }
+
+  claim if @done < old @done {
+    @next_move() == @trail.moves[@done]
+      and trail.leads_to(@tangle(), @trail.moves[@done], (old self).tangle())
+  }
+
   @is_running = false
   match direction {
     :back => if @done > 0 { @done -= 1 }
@@ -43,6 +67,9 @@ pub fn Replay.step(edit self, direction: Direction) {
 
 // Pauses or resumes. At the end, it starts again.
 pub fn Replay.toggle(edit self) {
+  claim @trail == old @trail and @is_running != old @is_running
+  claim @done == if old @done == @trail.moves.size { 0 } else { old @done }
+
   @is_running = not @is_running
   if @done == @trail.moves.size { @done = 0 }
 }
