@@ -18,6 +18,8 @@ pub type App {
 }
 
 pub fn App.new(level: Level, number: u32) -> App {
+  claim result.game.trail.positions == [result.puzzle.tangle()] and not result.game.is_solved()
+
   puzzle = snarl.deal(level, number)
   App { level, number, puzzle, game: Game.new(puzzle.tangle()) }
 }
@@ -27,6 +29,12 @@ pub fn App.next_level(self) -> Level { Level.all.get(Int(@level) + 1) else @leve
 
 // Asks first if the player is partway through the puzzle, since these keys are near the others.
 pub fn App.request(edit self, request: Request) {
+  claim if (old @game).trail.moves.size > 0 and not (old @game).is_solved() {
+    self == App { ..old self, mode: :confirming(request) }
+  } else {
+    follows_grant(old self, request, self)
+  }
+
   if @game.trail.moves.is_empty() or @game.is_solved() {
     @grant(request)
   } else {
@@ -35,11 +43,23 @@ pub fn App.request(edit self, request: Request) {
 }
 
 pub fn App.grant(edit self, request: Request) {
+  claim follows_grant(old self, request, self)
+
   @mode = :playing
   match request {
     :restart => @game = Game.new(@puzzle.tangle())
     // After the highest number, the puzzles start again from 0.
     :deal(level) => self = App.new(level, @number +% 1)
     :quit => @has_quit = true
+  }
+}
+
+// Whether `next` is the state once the request has been carried out.
+pub spec fn follows_grant(before: App, request: Request, next: App) -> Bool {
+  is_fresh = next.game.trail.positions == [next.puzzle.tangle()] and next.mode is :playing
+  match request {
+    :restart => is_fresh and next == App { ..before, game: next.game, mode: :playing }
+    :deal(level) => is_fresh and next.level == level and next.number == before.number +% 1
+    :quit => next == App { ..before, mode: :playing, has_quit: true }
   }
 }

@@ -55,6 +55,9 @@ const time_per_move = 700ms
 // This runs again after every key or timer, so change the state only inside a handler, such as
 // `if ui.is_pressed(…)` or `if ui.every(…)`.
 pub fn show(edit state: App) {
+  // No key or timer can touch the player's moves from a replay or from the rules.
+  claim if old state.mode is :replaying(_) | :reading_rules { state.game == old state.game }
+
   match state.mode {
     :playing => show_game(edit state)
     :replaying(shown) => {
@@ -95,6 +98,15 @@ fn show_game(edit state: App) {
 }
 
 fn confirmation_dialog(edit state: App, request: Request) {
+  // Nothing is lost unless the player says yes.
+  claim before App.grant(_, granted) {
+    granted == request and ui.is_pressed(:char('y')) returned true
+  }
+
+  claim if App.grant never called {
+    state.game == old state.game and state.has_quit == old state.has_quit
+  }
+
   title = match request {
     :restart => "Start over?"
     :deal(_) => "Leave this puzzle?"
@@ -119,6 +131,13 @@ fn rules_dialog(edit state: App) {
 }
 
 fn game_scene(playing: Game) -> Scene {
+  claim result.tangle == playing.tangle() and result.move_count == playing.trail.moves.size
+  claim result.message.starts_with("Loose at last") == playing.is_solved()
+  claim result.marks.interfering == match playing.notice {
+    some(:refused(:snagged(_, ends))) if not playing.is_solved() => ends
+    else => []
+  }
+
   if playing.is_solved() { solved_scene(playing) } else { playing_scene(playing) }
 }
 
@@ -153,6 +172,8 @@ fn solved_scene(solved: Game) -> Scene {
 }
 
 fn replay_scene(shown: Replay) -> Scene {
+  claim result.tangle == shown.trail.positions[shown.done] and result.move_count == shown.done
+
   Scene {
     tangle: shown.tangle(),
     marks: Marks { selected: shown.next_move()?.line },
