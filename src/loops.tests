@@ -1,5 +1,5 @@
-import ./grid { Axis, Line }
-import ./moves { Move }
+import ./grid { Axis }
+import ./model
 import ./samples { from_picture }
 
 test "the plain loops are squares down the diagonal" {
@@ -30,23 +30,6 @@ test "rectangles that overlap aren't separate" {
   }
 }
 
-// Goes by the colors: each has four corners, and no cell is within the bounds of two of them.
-fn model_is_untangled(tangle: Grid, loop_count: Size) -> Bool {
-  var covered = Set<(Int, Int)>()
-  for yarn in 0..loop_count {
-    rows = List.filled_by(tangle.size(), at => at).filter(at => tangle.rows[at].yarn == yarn)
-    [top, bottom] = rows else return false
-    for row in top..=bottom {
-      for column in tangle.rows[top].low..=tangle.rows[top].high {
-        if covered.has((row, column)) { return false }
-        covered.add((row, column))
-      }
-    }
-  }
-
-  true
-}
-
 type LoopCount = Int where 1 <= it <= 4
 
 test "pushed loops are untangled just when a plain model says so" (
@@ -57,6 +40,6 @@ test "pushed loops are untangled just when a plain model says so" (
   for (axis, at) in pushes {
     move = Move { line: Line { axis, at: at % tangle.size() }, action: :push(:forward) }
     if moves.refusal(tangle, move) is none { tangle = moves.after(tangle, move) }
-    expect is_untangled(tangle) == model_is_untangled(tangle, count)
+    expect is_untangled(tangle) == model.is_untangled(tangle, count)
   }
 }

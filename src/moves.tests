@@ -1,4 +1,5 @@
-import ./samples { from_picture, picture }
+import ./model
+import ./samples { cells_of, from_picture, picture }
 
 fn push(axis: Axis, at: Size, direction: Direction) -> Move {
   Move { line: Line { axis, at }, action: :push(direction) }
@@ -34,53 +35,6 @@ test "a shrink is refused unless the run is part of a kink" {
   expect refusal(tangle, shrink(:row, 3)) is none
 }
 
-// A plain model of the rules, which works on the cells of a picture. It returns none for a move
-// that isn't allowed.
-fn model_move(cells: [List<u8>], move: Move) -> List<List<u8>>? {
-  var rows = if move.line.axis is :row { copy cells } else { samples.transposed(cells) }
-  at = move.line.at
-  match move.action {
-    :push(:back) if at == 0 => rows = rows[1..] + rows[..1]
-    :push(:forward) if at == rows.size - 1 => rows = rows[at..] + rows[..at]
-    :push(direction) => {
-      other = if direction is :back { at - 1 } else { at + 1 }
-      if not model_may_swap(rows[at], rows[other]) { return none }
-      rows.swap(at, other)
-    }
-    :shrink => rows = try model_shrink(rows, at)
-  }
-
-  if move.line.axis is :row { rows } else { samples.transposed(rows) }
-}
-
-// Reads the four ends of the two runs from left to right.
-fn model_may_swap(first: [u8], second: [u8]) -> Bool {
-  var order = ""
-  for at in 0..first.size {
-    if first[at] != '.' and second[at] != '.' { return false }
-    if first[at] != '.' { order.push('1') }
-    if second[at] != '.' { order.push('2') }
-  }
-
-  order is "1122" | "2211" | "1221" | "2112"
-}
-
-// A kink is a block of four cells, of which three are corners.
-fn model_shrink(rows: [List<u8>], at: Size) -> List<List<u8>>? {
-  left = try rows[at].find_where(mark => mark != '.')
-  if rows[at][left + 1] == '.' { return none }
-  is_kink = [at - 1, at + 1].any(other => {
-    rows.get(other) is some(row) and (row[left] == '.') != (row[left + 1] == '.')
-  })
-
-  if not is_kink { return none }
-  (rows[..at] + rows[at + 1..]).map(
-    row => row[..left] + [max(row[left], row[left + 1])] + row[left + 2..]
-  )
-}
-
-fn cells_of(tangle: Grid) -> List<List<u8>> { picture(tangle).words().map(word => copy word.bytes) }
-
 fn every_move(size: Size) -> List<Move> {
   var all = List<Move>()
   for axis in Axis.all {
@@ -97,7 +51,7 @@ type SmallSize = Int where 2 <= it <= 9
 test "every move agrees with the plain model" (size: SmallSize, seed: u32) {
   tangle = samples.shuffled(size, seed)
   for move in every_move(size) {
-    match model_move(cells_of(tangle), move) {
+    match model.after(cells_of(tangle), move) {
       some(cells) => expect after(tangle, move) == samples.from_cells(cells)
       none => expect refusal(tangle, move) is not none
     }

@@ -24,6 +24,10 @@ pub fn picture(tangle: Grid) -> Text {
   words.join(" ")
 }
 
+pub fn cells_of(tangle: Grid) -> List<List<u8>> {
+  picture(tangle).words().map(word => copy word.bytes)
+}
+
 pub fn transposed(cells: [List<u8>]) -> List<List<u8>> {
   List.filled_by(cells.size, column => cells.map(row => row[column]))
 }
