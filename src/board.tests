@@ -1,4 +1,5 @@
 import ./loops
+import ./model
 import ./samples { from_picture }
 
 // The lines of a frame that's just large enough for the grid.
@@ -73,6 +74,73 @@ test "any grid shows its corners, and the vertical run at each crossing" (
       glyph = "{lines[top_margin + row * spacing.down][left_margin + column * spacing.across]}"
       expect "╭╮╰╯┍┑┕┙┎┒┖┚◆".contains(glyph) == tangle.rows[row].ends_at(column)
       if loops.is_crossing(tangle, row, column) { expect glyph is "│" | "┃" }
+    }
+  }
+}
+
+// What belongs `x` characters to the right of the first cell, and `y` below it.
+fn model_glyph(cells: [List<u8>], spacing: Spacing, marks: Marks, x: Size, y: Size) -> Text {
+  cell = Cell { row: y / spacing.down, column: x / spacing.across }
+  row = Line { axis: :row, at: cell.row }
+  column = Line { axis: :column, at: cell.column }
+  (left, right) = model.ends(cells, row)
+  (top, bottom) = model.ends(cells, column)
+  is_on_row = y % spacing.down == 0
+  is_on_column = x % spacing.across == 0
+  if is_on_row and is_on_column and cells[cell.row][cell.column] != '.' {
+    if marks.interfering.has(cell) { return "X" }
+    if model.is_kink(cells, cell) { return "◆" }
+    set = if marks.selected == row {
+      "┍┑┕┙"
+    } else if marks.selected == column {
+      "┎┒┖┚"
+    } else {
+      "╭╮╰╯"
+    }
+
+    return "{set.char_list()[(if cell.row == top { 0 } else { 2 }) + (if cell.column == left { 0 } else { 1 })]}"
+  }
+
+  if is_on_column and top <= cell.row < bottom {
+    return if marks.selected == column { "┃" } else { "│" }
+  }
+
+  if is_on_row and left <= cell.column < right {
+    return if marks.selected == row { "━" } else { "─" }
+  }
+
+  if is_on_row and is_on_column { "·" } else { " " }
+}
+
+test "every character of the yarn agrees with a plain model" (size: DrawnSize, seed: u32) {
+  set_time_limit(120s)
+  tangle = samples.shuffled(size, seed)
+  cells = samples.cells_of(tangle)
+  spacing = spacings[seed % 4]
+  selected = tangle.lines()[seed / 4 % (2 * size)]
+  marks = Marks {
+    selected,
+    interfering: [selected.cell(tangle.run(selected).high)].first_items(seed % 3 / 2),
+  }
+
+  for y, line in drawn(tangle, spacing, marks)[top_margin..] {
+    expected =
+      List.filled_by((size - 1) * spacing.across + 1, x => model_glyph(cells, spacing, marks, x, y))
+    expect line.bytes[min(left_margin, line.size)..] == expected.join("").trim_end().bytes
+  }
+}
+
+test "each of four loops is drawn in one color, which no other has" {
+  tangle = loops.plain(4)
+  var frame = Frame.new((compact.width(8), compact.height(8)))
+  draw(edit frame, tangle, compact, Marks {})
+  colors = frame.runs()[top_margin..].map(runs => {
+    runs.filter(run => "╭─╮╰╯".chars.any(c => run.text.contains("{c}"))).map(run => run.style.color)
+  })
+
+  for row in 0..8 {
+    for other in 0..8 {
+      expect colors[row].size == 1 and (colors[row] == colors[other]) == (row / 2 == other / 2)
     }
   }
 }

@@ -30,6 +30,13 @@ test "rectangles that overlap aren't separate" {
   }
 }
 
+type SmallSize = Int where 2 <= it <= 9
+
+test "crossings are counted as a plain model counts them" (size: SmallSize, seed: u32) {
+  tangle = samples.shuffled(size, seed)
+  expect crossing_count(tangle) == model.crossing_count(samples.cells_of(tangle))
+}
+
 type LoopCount = Int where 1 <= it <= 4
 
 test "pushed loops are untangled just when a plain model says so" (

@@ -1,6 +1,6 @@
 // A plain model of the rules, which works on the cells of a picture. It calls none of the code that
 // it's compared with.
-import ./grid { Grid }
+import ./grid { Cell, Grid, Line }
 import ./moves { Move }
 import ./samples
 
@@ -63,4 +63,40 @@ pub fn is_untangled(tangle: Grid, loop_count: Size) -> Bool {
   }
 
   true
+}
+
+// Where a line's two corners are along it.
+pub fn ends(cells: [List<u8>], line: Line) -> (Size, Size) {
+  marks = if line.axis is :row { copy cells[line.at] } else { cells.map(row => row[line.at]) }
+  [low, high] = List.filled_by(marks.size, at => at).filter(at => marks[at] != '.')
+    else panic("a line doesn't have two corners")
+  (low, high)
+}
+
+// A crossing is an empty cell with a corner on each of its four sides, near or far.
+pub fn crossing_count(cells: [List<u8>]) -> Int {
+  var count = 0
+  for row in 0..cells.size {
+    for column in 0..cells.size {
+      (left, right) = ends(cells, Line { axis: :row, at: row })
+      (top, bottom) = ends(cells, Line { axis: :column, at: column })
+      if left < column < right and top < row < bottom { count += 1 }
+    }
+  }
+
+  count
+}
+
+// Whether the cell is the middle one of three corners in a block of four cells.
+pub fn is_kink(cells: [List<u8>], cell: Cell) -> Bool {
+  [(-1, -1), (-1, 1), (1, -1), (1, 1)].any(((down, right)) => {
+    is_corner(cells, cell.row, cell.column)
+      and is_corner(cells, cell.row + down, cell.column)
+      and is_corner(cells, cell.row, cell.column + right)
+      and not is_corner(cells, cell.row + down, cell.column + right)
+  })
+}
+
+fn is_corner(cells: [List<u8>], row: Int, column: Int) -> Bool {
+  cells.get(row) is some(marks) and marks.get(column) is some(mark) and mark != '.'
 }
