@@ -100,3 +100,27 @@ pub fn is_kink(cells: [List<u8>], cell: Cell) -> Bool {
 fn is_corner(cells: [List<u8>], row: Int, column: Int) -> Bool {
   cells.get(row) is some(marks) and marks.get(column) is some(mark) and mark != '.'
 }
+
+// The ends that stop two lines from swapping: any that are level, or else the middle two of the
+// four.
+pub fn blamed(cells: [List<u8>], first: Line, second: Line) -> List<Cell> {
+  var all = List<(Size, Cell)>()
+  for line in [first, second] {
+    (low, high) = ends(cells, line)
+    for across in [low, high] {
+      all.push(
+        (
+          across,
+          if line.axis is :row {
+            Cell { row: line.at, column: across }
+          } else {
+            Cell { row: across, column: line.at }
+          },
+        )
+      )
+    }
+  }
+
+  level = all.filter(end => all.count(other => other.0 == end.0) == 2)
+  (if level.is_empty() { copy all.sorted_by(end => end.0)[1..3] } else { level }).map(end => end.1)
+}

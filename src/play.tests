@@ -1,0 +1,221 @@
+// Plays the program and its plain model side by side, and compares them after every key.
+import random { Rng }
+import extra/term_ui as ui
+import extra/tui { Frame }
+import ./app { App }
+import ./board { Marks }
+import ./grid { Axis, Direction }
+import ./model
+import ./model_player { Cells, Input, ModelPlayer, Page, Showing }
+import ./moves { Move }
+import ./samples
+import ./snarl { Level }
+import ./view
+
+type Pair { state: App, session: ui.Session, expected: ModelPlayer }
+
+fn Pair.new(level: Level, number: u32) -> Pair {
+  var pair = Pair {
+    state: App.new(level, number),
+    session: ui.Session.new((80, 24)),
+    expected: ModelPlayer.new(level, number),
+  }
+
+  pair.compare()
+  pair
+}
+
+table arrow_letter(axis: Axis, direction: Direction) -> Str {
+  :row    | :back    => "A"
+  :row    | :forward => "B"
+  :column | :forward => "C"
+  :column | :back    => "D"
+}
+
+fn Pair.send(edit self, input: Input) {
+  match input {
+    :arrow(axis, direction) => @session.send_keys("\x1b[{arrow_letter(axis, direction)}")
+    :shift_arrow(axis, direction) => @session.send_keys("\x1b[1;2{arrow_letter(axis, direction)}")
+    :key(key) => @session.send_keys("{key}", uses_alt: false)
+    :wait => @session.advance(700ms)
+  }
+
+  @expected.receive(input)
+  @compare()
+}
+
+fn Pair.compare(edit self) {
+  frame =
+    @session.render((edit provider) => with ui.View = edit provider { view.show(edit @state) })
+  shown = frame.text()
+  expect @session.has_quit() == @expected.has_quit
+  expect @state.game.trail.moves == @expected.kept and @state.game.selected == @expected.selected
+  expect samples.cells_of(@state.game.tangle()) == @expected.cells
+  expect @state.level == @expected.level and @state.number == @expected.number
+  if @expected.has_quit { return }
+
+  expect shown.contains("How to play") == (@expected.page is :rules)
+  expect shown.contains("will be lost") == (@expected.page is :question(_))
+  match @expected.page {
+    :board => expect_game(shown, @expected)
+    :replay(showing) => expect_replay(shown, @expected, showing)
+    :question('r') => expect shown.contains("Start over?")
+    :question('q') => expect shown.contains("Quit?")
+    :question(_) => expect shown.contains("Leave this puzzle?")
+    :rules => {}
+  }
+}
+
+fn expect_game(shown: Str, expected: ModelPlayer) {
+  is_solved = expected.is_solved()
+  marks = if is_solved {
+    Marks {}
+  } else {
+    Marks { selected: expected.selected, interfering: expected.marked }
+  }
+
+  expect_board(shown, expected, expected.cells, marks, expected.kept.size)
+  expect shown.contains("Loose at last") == is_solved
+  expect shown.contains(" Push {expected.selected.axis.name} ")
+    == not (is_solved or expected.is_told_off)
+  expect shown.contains("Snagged at") == not expected.marked.is_empty()
+  for cell in expected.marked {
+    expect shown.count(" {Char(u8('A' + cell.column))}{cell.row + 1}") == 1
+  }
+}
+
+fn expect_replay(shown: Str, expected: ModelPlayer, showing: Showing) {
+  next = showing.moves.get(showing.done)
+  cells = expected.cells_after(showing.moves[..showing.done])
+  expect_board(shown, expected, cells, Marks { selected: next?.line }, showing.done)
+  move = next else {
+    expect shown.contains("That's the end")
+    return
+  }
+
+  expect shown.contains(
+    "Move {showing.done + 1} of {showing.moves.size}: {in_words(move, cells.size)}."
+  )
+  expect shown.contains("(paused)") == not showing.is_running
+}
+
+fn in_words(move: Move, size: Size) -> Text {
+  names = List.filled_by(size, at => if move.line.axis is :row {
+    "row {at + 1}"
+  } else {
+    "column {Char(u8('A' + at))}"
+  })
+
+  at = move.line.at
+  :push(direction) = move.action else return "shrink the kink in {names[at]}"
+  other = names.get(if direction is :back { at - 1 } else { at + 1 })
+    else return "roll {names[at]} around to the other side"
+  "swap {names[at]} with {other}"
+}
+
+// The part of an 80 by 24 screen that's left of the sidebar and above the message.
+const board_columns = 52
+const board_rows = 22
+
+// board.tests checks the drawing itself, so this checks what was given to it.
+fn expect_board(shown: Str, expected: ModelPlayer, cells: Cells, marks: Marks, move_count: Size) {
+  spacing =
+    board.spacing_for(expected.level.size, board_columns, board_rows) else panic("it doesn't fit")
+  var drawn = Frame.new((board_columns, board_rows))
+  board.draw(edit drawn, samples.from_cells(cells), spacing, marks)
+  lines = shown.lines()
+  for at, line in drawn.text().lines() {
+    expect lines[at].starts_with(line + " ".repeat(board_columns - line.char_count()))
+  }
+
+  expect shown.contains("Level {Int(expected.level) + 1}, no. {expected.number}")
+  expect shown.contains("Grid      {cells.size} → {2 * expected.level.loops} ")
+  expect shown.contains("Crossings {model.crossing_count(cells)} ")
+  expect shown.contains("Moves     {move_count} ")
+}
+
+// Follows the puzzle's solution from its start.
+fn Pair.solve(edit self) {
+  for move in copy @expected.solution {
+    while @expected.selected != move.line {
+      @send(
+        :arrow(move.line.axis, if move.line.at < @expected.selected.at { :back } else { :forward })
+      )
+    }
+
+    @send(
+      if move.action is :push(direction) {
+        :shift_arrow(move.line.axis, direction)
+      } else {
+        :key(' ')
+      }
+    )
+  }
+
+  expect @expected.is_solved()
+}
+
+fn keys(text: Str) -> List<Input> { text.char_list().map(key => Input.key(key)) }
+
+const arrows: List<Input> =
+  Axis.all.flat_map(axis => Direction.all.map(way => Input.arrow(axis, way)))
+
+const shift_arrows: List<Input> =
+  Axis.all.flat_map(axis => Direction.all.map(way => Input.shift_arrow(axis, way)))
+
+// These include some that do nothing anywhere.
+const all_inputs: List<Input> =
+  arrows + shift_arrows + keys("wasd \tu\x7frgnpy?q\r\x1b0123456789xW") + [Input.wait]
+
+// Mostly picks something that suits the page, or a walk would seldom get far or get back.
+fn random_input(expected: ModelPlayer, edit rng: Rng) -> Input {
+  likely = match expected.page {
+    :board if expected.is_solved() => keys("ppppuu\r")
+    :board => arrows + arrows + shift_arrows + keys("wasdwasd  \t\tuug")
+    :replay(_) => arrows + keys("  \x1b") + [Input.wait, :wait, :wait]
+    :question(_) => keys("ynn\x1b")
+    :rules => keys("\x1b\r? q")
+  }
+
+  (if rng.chance(0.25) { rng.choice(all_inputs) } else { rng.choice(likely) })
+    else panic("no inputs")
+}
+
+fn Pair.wander(edit self, seed: u32, steps: Size) {
+  var rng = random.new(seed)
+  for _ in 0..steps {
+    if @expected.has_quit { return }
+    @send(random_input(@expected, edit rng))
+  }
+}
+
+test "random keys at any level do what the model does" (level: Level, number: u32, seed: u32) {
+  set_time_limit(120s)
+  var pair = Pair.new(level, number)
+  pair.wander(seed, 100)
+}
+
+test "so do the keys that solve a puzzle, and random ones after them" (
+  level: Level,
+  number: u32,
+  seed: u32,
+) {
+  set_time_limit(120s)
+  var pair = Pair.new(level, number)
+  pair.solve()
+  pair.wander(seed, 30)
+}
+
+// Random keys seldom undo this far, or watch a replay to its end.
+test "at each level, a whole game is replayed both ways and then undone" {
+  set_time_limit(120s)
+  var pair = Pair.new(each(Level.all), 1)
+  pair.solve()
+  count = pair.expected.kept.size
+  pair.send(:key('p'))
+  for _ in 0..=count { pair.send(:wait) }
+  for _ in 0..=count { pair.send(:arrow(:column, :back)) }
+  pair.send(:key('\x1b'))
+  for _ in 0..=count { pair.send(:key('u')) }
+  expect pair.expected.cells == pair.expected.start
+}
