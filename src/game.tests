@@ -51,6 +51,9 @@ test "each kink can be selected in turn, and shrunk" {
   expect game.selected == row(1)
   game.select_next_kink()
   expect game.selected == row(0)
+  game.select(:column, :back)
+  game.select_next_kink()
+  expect game.selected == row(0)
   game.shrink()
   expect game.is_solved() and game.selected == column(0)
   game.select_next_kink()

@@ -24,6 +24,19 @@ test "Ctrl-C isn't a success" {
   expect main() == 130
 }
 
+test "Ctrl-C doesn't ask, even with a move to lose" {
+  run_as_written()
+  Stdin.after(1s, "w\x03")
+  expect main() == 130 and not Stdout.out.contains("will be lost")
+}
+
+test "Esc and a key typed right after it count as two keys" {
+  run_as_written()
+  Stdin.after(1s, "g")
+  Stdin.after(2s, "\x1bq")
+  expect main() == 0
+}
+
 test "the terminal is put back after SIGTERM" {
   run_as_written()  // If the signal were lost, the program would rightly keep running.
   Signals.after(1s, :term)
@@ -41,6 +54,13 @@ test "the options choose the puzzle" {
   Env.arguments = ["--level", "3", "--puzzle", "4294967295"]
   Stdin.after(1s, "q")
   expect main() == 0 and Stdout.out.contains("Level 3, no. 4294967295")
+}
+
+test "with no options, the puzzle is a random one" {
+  run_as_written()
+  Random.below.answer_next(54321)
+  Stdin.after(1s, "q")
+  expect main() == 0 and Stdout.out.contains("Level 1, no. 54321")
 }
 
 test "a level that doesn't exist is refused" {

@@ -129,6 +129,7 @@ fn expect_board(shown: Str, expected: ModelPlayer, cells: Cells, marks: Marks, m
   }
 
   expect shown.contains("Level {Int(expected.level) + 1}, no. {expected.number}")
+  expect shown.contains("Loops     {expected.level.loops} ")
   expect shown.contains("Grid      {cells.size} → {2 * expected.level.loops} ")
   expect shown.contains("Crossings {model.crossing_count(cells)} ")
   expect shown.contains("Moves     {move_count} ")
@@ -218,4 +219,27 @@ test "at each level, a whole game is replayed both ways and then undone" {
   pair.send(:key('\x1b'))
   for _ in 0..=count { pair.send(:key('u')) }
   expect pair.expected.cells == pair.expected.start
+}
+
+test "every key does what the model does, on every page" {
+  set_time_limit(120s)
+  var pair = Pair.new(:stray_twist, 1)
+
+  // A roll is never refused, so after `w` there's a move to lose.
+  (is_solved, before) = each(
+    (false, ""),
+    (false, "w"),
+    (false, "w?"),
+    (false, "wg"),
+    (false, "wg "),
+    (false, "wr"),
+    (false, "wq"),
+    (false, "w2"),
+    (true, ""),
+    (true, "p"),
+    (true, "u"),
+  )
+  if is_solved { pair.solve() }
+  for input in keys(before) { pair.send(input) }
+  pair.send(each(all_inputs))
 }

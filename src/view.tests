@@ -85,6 +85,20 @@ test "a key that does nothing says why" {
   expect player.press(keys).contains(reason)
 }
 
+test "a refusal names the kind of snag, and Tab says when there's no kink" {
+  var player = player_of("a.a. .b.b a.a. .b.b")
+  expect player.press("s").contains("each run has just one end inside")
+  expect player.press("\t").contains("no kinks yet")
+  player = player_of("aa. a.a .aa")
+  expect player.press("s").contains("their ends are level")
+}
+
+test "the prompt names the selected line and the keys that push it" {
+  var player = player_of("a..a .bb. .bb. a..a")
+  expect player.press("").contains("Push row 1 with w or s.")
+  expect player.press(right).contains("Push column D with a or d.")
+}
+
 test "Shift and an arrow pushes too" {
   var player = player_of("a..a .bb. .bb. a..a")
   expect player.press(shift_down).contains("Crossings 2")
@@ -107,6 +121,16 @@ test "a screen of any size can be drawn" (columns: u8, rows: u8) {
 test "a terminal that's too small for the grid is told so" {
   var player = Player { state: App.new(:two_ply, 1), session: ui.Session.new((60, 8)) }
   expect player.press("").contains("needs a larger terminal")
+}
+
+test "below 72 columns, a line takes the sidebar's place" {
+  var player = new_player(:gordian_skein)
+  columns = each(71, 72)
+  player.session.resize((columns, 24))
+  shown = player.press("w")
+  expect shown.contains("Crossings") == (columns == 72)
+  expect shown.contains("Gordian Skein, 1 move") == (columns == 71)
+  expect not shown.contains("needs a larger terminal")
 }
 
 fn Player.wait(edit self, time: Duration) -> Text {
@@ -167,7 +191,8 @@ test "n deals another puzzle, and a digit changes the level" {
 test "a stray key can't throw away a puzzle that's under way" {
   var player = new_player(:stray_twist)
   key = each("r", "n", "2", "q")
-  expect player.press("w" + key).contains("will be lost")
+  asked = player.press("w" + key)
+  expect asked.contains("will be lost") and asked.contains("Moves     1")
   expect player.press("wqu" + each("n", escape)).contains("Moves     1")
   expect player.state.mode is :playing and not player.session.has_quit()
 
