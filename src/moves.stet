@@ -204,6 +204,31 @@ pub proof fn only_kinks_shrink(tangle: Grid, line: Line) {
   prove is_kink(tangle, line, tangle.run(line).low) == tangle.has_kink(line)
 }
 
+// A refused shrink gives a reason that's true, and has no ends to mark.
+pub proof fn shrink_refusals_say_why(tangle: Grid, line: Line) {
+  require line.at < tangle.size()
+
+  spec run = tangle.run(line)
+  spec is_rectangle = any at in 0..tangle.size() {
+    at != line.at
+      and tangle.corner_on(line.axis, at, run.low) is not none
+      and tangle.corner_on(line.axis, at, run.high) is not none
+  }
+
+  claim match refusal(tangle, Move { line, action: :shrink }) {
+    some(:plain_loop) => is_rectangle
+    some(:long_run) => not is_rectangle and run.high > run.low + 1
+    some(:long_legs) => not is_rectangle and run.high == run.low + 1
+    some(:snagged(_, _)) => false
+    none => not is_rectangle
+  }
+
+  spec far = tangle.legs(line).0.other_end(line.at)
+  prove tangle.corner_on(line.axis, far, run.low) is not none
+  prove (tangle.corner_on(line.axis, far, run.high) is not none)
+    == tangle.legs(line).0.has_span_of(tangle.legs(line).1)
+}
+
 // A shrink takes out the line, and lays the two lines that it joined on top of each other. Every
 // other corner stays, in the same order.
 pub proof fn a_shrink_merges_the_legs(tangle: Grid, line: Line, at: Size, across: Size) {
