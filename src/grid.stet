@@ -103,14 +103,9 @@ pub proof fn corners_decide_the_grid(a: Grid, b: Grid) {
 
   prove every row, run in a.rows {
     b.corner_at(row, run.low) == run.yarn and b.corner_at(row, run.high) == run.yarn
-  } by {
-    prove a.corner_at(row, run.low) == run.yarn and a.corner_at(row, run.high) == run.yarn
   }
 
   prove a.rows == b.rows
-  prove every column, run in a.columns { b.columns[column] == run } by {
-    prove b.rows[run.low].ends_at(column) and b.rows[run.high].ends_at(column)
-  }
 }
 
 // The grid with its `axis` lines as the rows. Doing this twice gives the same grid back.

@@ -67,9 +67,6 @@ fn Puzzle.with_buried_kink(self, edit rng: Rng) -> Puzzle {
   for _ in 0..pushes_per_kink {
     invariant current.tangle().size() == @tangle().size() + 1
       and current.solution.end() == @solution.end()
-    invariant best.tangle().size() == @tangle().size() + 1
-      and best.solution.end() == @solution.end()
-    invariant not current.solution.moves.is_empty()
 
     (line, direction) = current.choose_push(edit rng) else break
     current.push(line, direction)

@@ -47,9 +47,7 @@ pub proof fn moves_keep_loops_whole(tangle: Grid, move: Move, tags: [Bool], tags
 
   if tags_whole_loops(after(tangle, move), line.axis, tags_after) {
     prove every at, run in legs { is_tagged_alike(run, tags) } by {
-      if move.action is :push(_) or at < tangle.run(line).low {
-        prove is_tagged_alike(legs_after[at], tags_after)
-      } else if at > tangle.run(line).low {
+      if move.action is :shrink and at > tangle.run(line).low {
         prove is_tagged_alike(legs_after[at - 1], tags_after)
       }
     }
