@@ -25,6 +25,10 @@
   ends are marked then.
 - An arrow across the selected run follows the yarn around the corner in that direction. The
   selection goes with a pushed line, and returns with an undo.
+- After a shrink, the selection is on the run that the kink's legs have become.
+- Tab selects the next row down that's part of a kink, going around. From a column, it starts at the
+  top.
+- Esc, Enter, Space, `?` and `q` each close the rules. `n` or Esc says no to a question, and `y` yes.
 - A solved puzzle takes no more moves until one is undone.
 - Undone and refused moves aren't counted or replayed.
 - Starting over, leaving a puzzle or quitting with `q` asks first if there are moves to lose and the

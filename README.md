@@ -45,30 +45,58 @@ A run of one step slides past any run whose ends aren't level with its own. So m
 until it forms a kink, and shrink that.
 
 ## What's proved
+**The grid and the moves**
 - Every row and column of every grid holds exactly two corners, and the two runs at a corner have
   one color.
-- A swap is allowed exactly when the spans are separate or one is strictly inside the other.
-  A refused swap comes with at least two ends of those runs.
-- A refused move changes neither the grid nor the record of moves. Undo restores the grid before
-  the last move, and any push can be pushed back.
-- Every puzzle that's dealt has a solution, made of allowed moves, that ends in a finished grid.
-- In a finished grid, nothing crosses.
-- Each step forward in a replay is the recorded move, and an allowed one.
+- A swap is allowed exactly when the spans are separate or one is strictly inside the other. A roll
+  is always allowed, and a shrink exactly when the line is part of a kink.
+- A swap exchanges the corners of two lines, a roll takes the edge line to the far side, and a
+  shrink removes a line and merges the two that it joined. Every other corner keeps its color and
+  its place in the order. Any push can be pushed back.
+- No move cuts a loop or joins two. In a swap, one run has no corner of the other along its length,
+  so it can be lifted over it. That knots and links are kept is only tested.
+- A refused swap lists each end that interferes, once, and no other cell, and says whether they're
+  level. A refused shrink gives a true reason.
+
+**Puzzles and the finish**
+- A puzzle counts as finished exactly when every loop is a rectangle and no cell is on or inside two
+  of them. Then nothing crosses.
+- Every puzzle that's dealt has its level's size and starts unfinished. It has a solution, made of
+  allowed moves, that finishes it at the last move and no sooner, with its level's number of loops.
+  That a deal always ends, without a panic, is only tested.
+
+**Playing**
+- A push or a shrink makes and records just that move on the selected line. If it's refused, only
+  the message changes. Selecting a line changes neither the grid nor the moves.
+- Undo restores the grid, the selection and the moves from just before the last move. None of these
+  actions can panic.
+- A replay starts at the first grid of the record that it's given, and each step goes forward or
+  back by one recorded move. Nothing pressed in a replay or on the rules page changes the game.
+- A request to start over, leave or quit asks first just when there are moves and the puzzle isn't
+  finished. The dialog carries it out only on `y`.
+- A game is handed to the screen with its own grid and move count, the refused swap's ends to mark,
+  and "Loose at last" exactly when it's finished. The proofs stop there, before the drawing.
 
 ## What's only tested
-- That each move has the effect that it should, and that a refusal picks the right ends.
-- That no move knots, unknots, links, cuts or joins loops. The tests count the Fox colorings of
-  random knots and links before and after each move.
-- That a puzzle starts tangled, and that it counts as finished just when its loops are rectangles
-  outside each other.
-- The drawing, the keys, and that they pass the right things to the rules above.
+- That no move knots, unknots or links loops. The moves above are the standard ones on a grid
+  diagram, which are known to keep a link as it is, but that theorem isn't proved here. The tests
+  count the Fox colorings of random knots and links before and after each move.
+- Which key does what, where the arrows, Tab and a shrink put the selection, that a finished puzzle
+  takes no moves, and that `p` and `g` replay the right record. The tests play every level beside a
+  plain model of the program, and compare the state and the screen after each key.
+- The drawing, with the vertical run on top, and the count of crossings, both against a plain model.
+- That a puzzle starts with a crossing and, past level 1, doesn't fall apart at the first tug.
+- The messages, the options, and that the terminal is put back.
 
-Indexes and arithmetic that the compiler can't prove safe are checked at run time.
+Outside the moves and the finish test, indexes and arithmetic that the compiler can't prove safe are
+checked at run time.
 
 ## The code
 | In src/ | What it has |
 |-|-|
 | runs, grid, loops, moves | The rules |
+| yarn_is_safe | Claims about the harm that a move must never do |
 | trail, snarl | A record of moves, and the making of puzzles |
 | game, replay, app | The state of play, with nothing about the screen |
 | board, screen, wording, view, main | The drawing, the messages and the keys |
+| model, model_player, play (tests) | Plain models of the rules and the program, and games played beside them |
