@@ -26,3 +26,7 @@ test "past the first level, a puzzle doesn't fall apart when its slack is pulled
   tangle = deal(level, u32(each(0..4))).tangle()
   expect without_slack(tangle).size() > 2 * level.loops
 }
+
+test "nor does one of level 2 whose first snarl came out loose" {
+  expect without_slack(deal(:dropped_stitch, each(6297, 9340, 14776)).tangle()).size() > 2
+}
