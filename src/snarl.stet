@@ -41,6 +41,9 @@ pub fn deal(level: Level, number: u32) -> Puzzle {
   claim not loops.is_untangled(result.tangle())
   claim result.tangle().size() == level.size and result.solution.end() == loops.plain(level.loops)
 
+  // Past the first level, there's more to do than pull out the slack.
+  claim level is :stray_twist or without_slack(result.tangle()).size() > 2 * level.loops
+
   var rng = random.stream(number, Int(level))
   var puzzle = Puzzle { solution: Trail.new(loops.plain(level.loops)) }
   while puzzle.tangle().size() < level.size {
