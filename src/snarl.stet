@@ -45,6 +45,20 @@ pub fn deal(level: Level, number: u32) -> Puzzle {
   claim level is :stray_twist or without_slack(result.tangle()).size() > 2 * level.loops
 
   var rng = random.stream(number, Int(level))
+  loop {
+    puzzle = snarled(level, edit rng)
+
+    // The first level's grid is too small to hold a tight snarl.
+    if level is :stray_twist or without_slack(puzzle.tangle()).size() > 2 * level.loops {
+      return puzzle
+    }
+  }
+}
+
+// Buries kinks in the level's plain loops until the grid has the level's size.
+fn snarled(level: Level, edit rng: Rng) -> Puzzle {
+  claim result.tangle().size() == level.size and result.solution.end() == loops.plain(level.loops)
+
   var puzzle = Puzzle { solution: Trail.new(loops.plain(level.loops)) }
   while puzzle.tangle().size() < level.size {
     invariant puzzle.tangle().size() <= level.size
