@@ -188,6 +188,18 @@ test "n deals another puzzle, and a digit changes the level" {
   expect player.press("90").contains("Level 3, no. 1")
 }
 
+test "a new puzzle isn't the old one over again, even in other colors" {
+  (level, number, key) = each(
+    (Level.stray_twist, 24, "n"),
+    (:stray_twist, 300, "1"),  // Three in a row are alike.
+    (:two_ply, 3726, "n"),
+    (:two_ply, 4557, "n"),
+  )
+  var player = Player { state: App.new(level, u32(number)) }
+  before = player.press("").replace("no. {number}", "")
+  expect player.press(key).replace("no. {player.state.number}", "") != before
+}
+
 test "a stray key can't throw away a puzzle that's under way" {
   var player = new_player(:stray_twist)
   key = each("r", "n", "2", "q")
