@@ -59,7 +59,10 @@ pub spec fn follows_grant(before: App, request: Request, next: App) -> Bool {
   is_fresh = next.game.trail.positions == [next.puzzle.tangle()] and next.mode is :playing
   match request {
     :restart => is_fresh and next == App { ..before, game: next.game, mode: :playing }
-    :deal(level) => is_fresh and next.level == level and next.number == before.number +% 1
+    :deal(level) => is_fresh
+      and next.level == level
+      and next.number == before.number +% 1
+      and not next.puzzle.tangle().has_shape_of(before.puzzle.tangle())
     :quit => next == App { ..before, mode: :playing, has_quit: true }
   }
 }

@@ -69,6 +69,11 @@ pub fn Grid.run(self, line: Line) -> Run {
   }
 }
 
+// Whether the two grids have their corners in the same cells, whatever their colors.
+pub fn Grid.has_shape_of(self, other: Grid) -> Bool {
+  @size() == other.size() and every at, run in @rows { run.has_span_of(other.rows[at]) }
+}
+
 // The color of the corner in a cell, or none if the cell is empty or off the grid. Claims describe
 // a grid by this, as a player sees it, and not by the runs that the code works on.
 pub spec fn Grid.corner_at(self, row: Int, column: Int) -> Size? {

@@ -47,3 +47,9 @@ test "a corner can be kinked in four ways" {
   expect square.kinked(corner, 1, :back) == from_picture("a.a aa. .aa")
   expect square.kinked(corner, 1, :forward) == from_picture(".aa aa. a.a")
 }
+
+test "a grid's shape is where its corners are, and not their colors" {
+  tangle = from_picture(nested)
+  expect tangle.has_shape_of(from_picture("b..b .aa. .aa. b..b"))
+  expect not tangle.has_shape_of(from_picture(each("a..a .bb. a..a .bb.", "aa aa")))
+}
