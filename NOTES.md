@@ -35,5 +35,6 @@
   puzzle isn't solved. Ctrl-C doesn't ask.
 - Watching a solution starts from the puzzle as it was dealt, and leaves the player's moves alone.
   It's seldom the shortest.
-- Each new puzzle has the next number. Enter on the last level deals another of that level.
+- Each new puzzle has the next number that doesn't give the same tangle again, in any colors. Enter
+  on the last level deals another of that level.
 - Below 72 columns the sidebar is hidden. If the grid doesn't fit at all, a message takes its place.

@@ -48,10 +48,27 @@ pub fn App.grant(edit self, request: Request) {
   @mode = :playing
   match request {
     :restart => @game = Game.new(@puzzle.tangle())
-    // After the highest number, the puzzles start again from 0.
-    :deal(level) => self = App.new(level, @number +% 1)
+    :deal(level) => self = @with_new_puzzle(level)
     :quit => @has_quit = true
   }
+}
+
+// A small grid has few tight snarls, so neighboring numbers often give the same one. After the
+// highest number, the puzzles start again from 0.
+fn App.with_new_puzzle(self, level: Level) -> App {
+  var number = @number +% 1
+  loop {
+    invariant number == @number +% 1 or @is_repeated_at(level)
+
+    next = App.new(level, number)
+    if not next.puzzle.tangle().has_shape_of(@puzzle.tangle()) { return next }
+    number = number +% 1
+  }
+}
+
+// Whether the next number of that level is this puzzle over again.
+spec fn App.is_repeated_at(self, level: Level) -> Bool {
+  snarl.deal(level, @number +% 1).tangle().has_shape_of(@puzzle.tangle())
 }
 
 // Whether `next` is the state once the request has been carried out.
@@ -61,7 +78,7 @@ pub spec fn follows_grant(before: App, request: Request, next: App) -> Bool {
     :restart => is_fresh and next == App { ..before, game: next.game, mode: :playing }
     :deal(level) => is_fresh
       and next.level == level
-      and next.number == before.number +% 1
+      and (next.number == before.number +% 1 or before.is_repeated_at(level))
       and not next.puzzle.tangle().has_shape_of(before.puzzle.tangle())
     :quit => next == App { ..before, mode: :playing, has_quit: true }
   }

@@ -123,10 +123,19 @@ fn ModelPlayer.carry_out(edit self, key: Char) {
       solution: @solution,
       cells: @start,
     }
-    'n' => self = ModelPlayer.new(@level, @number +% 1)
-    '\r' => self = ModelPlayer.new(Level.all[min(Int(@level) + 1, 7)], @number +% 1)
-    else => self = ModelPlayer.new(Level.all[Int(key) - Int('1')], @number +% 1)
+    'n' => @deal(@level)
+    '\r' => @deal(Level.all[min(Int(@level) + 1, 7)])
+    else => @deal(Level.all[Int(key) - Int('1')])
   }
+}
+
+fn ModelPlayer.deal(edit self, level: Level) {
+  left = without_colors(@start)
+  while without_colors(@start) == left { self = ModelPlayer.new(level, @number +% 1) }
+}
+
+fn without_colors(cells: Cells) -> List<List<Bool>> {
+  cells.map(row => row.map(mark => mark != '.'))
 }
 
 fn ModelPlayer.select(edit self, line: Line) {
