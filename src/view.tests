@@ -252,3 +252,26 @@ test "the rules are offered at the start, and fit on the screen" {
   expect not player.press(escape).contains("How to play")
   expect player.state.game.trail.moves.is_empty()
 }
+
+const swap_examples: List<List<Text>> = [
+  ["╭──╮      ", "      ╭──╮", "yes       "],
+  ["╭────────╮", "   ╭──╮   ", "yes       "],
+  ["╭─────X   ", "   X─────╮", "no        "],
+  ["X──╮      ", "X─────╮   ", "no        "],
+]
+
+// Whether the lines of the picture are on the screen, each right below the last.
+fn has_picture(shown: Str, picture: [Text]) -> Bool {
+  lines = shown.lines().map(line => line.pad_end(100).char_list())
+  wanted = picture.map(line => line.char_list())
+  any top in 0..=lines.size - wanted.size {
+    any x in 0..80 {
+      every y, part in wanted { lines[top + y][x..x + part.size] == part }
+    }
+  }
+}
+
+test "in 60 columns, the rules still show that runs with level ends can't swap" {
+  var player = Player { state: App.new(:stray_twist, 1), session: ui.Session.new((60, 24)) }
+  expect has_picture(player.press("?"), swap_examples[3])
+}
