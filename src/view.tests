@@ -275,3 +275,13 @@ test "in 60 columns, the rules still show that runs with level ends can't swap" 
   var player = Player { state: App.new(:stray_twist, 1), session: ui.Session.new((60, 24)) }
   expect has_picture(player.press("?"), swap_examples[3])
 }
+
+test "at any width, each example of a swap is whole, over its own answer" {
+  var player = new_player(:stray_twist)
+  _ = player.press("?")
+  for columns in reverse 16..=80 {
+    player.session.resize((columns, 100))
+    shown = player.frame().text()
+    for example in swap_examples { expect has_picture(shown, example) }
+  }
+}
