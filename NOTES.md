@@ -38,3 +38,4 @@
 - Each new puzzle has the next number that doesn't give the same tangle again, in any colors. Enter
   on the last level deals another of that level.
 - Below 72 columns the sidebar is hidden. If the grid doesn't fit at all, a message takes its place.
+- The rules wrap to the terminal's width. If they're then too tall, Page Up and Page Down scroll them.

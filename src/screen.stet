@@ -5,11 +5,18 @@ import ./app { App }
 import ./board { Marks }
 import ./grid { Grid }
 import ./loops
+import ./wording
 
 const sidebar_width = 27
 
 // A narrower terminal gives all of its width to the board.
 const min_columns_for_sidebar = 72
+
+const rules_width = 80
+const picture_gap = 5
+
+// The columns that a dialog's frame and padding take up.
+const dialog_border = 4
 
 const bold = Style { bold: true }
 const faint = Style { dim: true }
@@ -70,4 +77,30 @@ fn sidebar(state: App, scene: Scene) {
 
 fn entry(name: Str, style: Style, value: Str) {
   ui.styled_text([Run { text: name.pad_end(10), style }, Run { text: value }], wraps: false)
+}
+
+// Shows the rules in a dialog, which takes every key that's pressed.
+pub fn draw_rules(handle_keys: fn()) {
+  // The width is measured out here, since a dialog that scrolls squeezes a `with_size` to one row.
+  ui.with_size(height: :fixed(0), (columns, _) => {
+    width = min(columns, rules_width)
+    ui.dialog("rules", "How to play (Esc closes this)", width: :fixed(width), gap: 1, () => {
+      for rule in wording.rules {
+        ui.styled_text([Run { text: rule.name, style: bold }, Run { text: " {rule.text}" }])
+        pictures(rule.pictures, width - dialog_border)
+      }
+
+      handle_keys()
+    })
+  })
+}
+
+// Puts as many side by side as there's room for.
+fn pictures(all: [Text], columns: Int) {
+  per_row = max((columns + picture_gap) / (wording.picture_width + picture_gap), 1)
+  for row in all.chunks(per_row) {
+    ui.row(gap: picture_gap, () => {
+      for picture in row { ui.text(picture, width: :fixed(wording.picture_width)) }
+    })
+  }
 }

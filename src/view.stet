@@ -122,8 +122,7 @@ fn confirmation_dialog(edit state: App, request: Request) {
 }
 
 fn rules_dialog(edit state: App) {
-  ui.dialog("rules", "How to play (Esc closes this)", width: :fixed(74), () => {
-    ui.text(wording.rules)
+  screen.draw_rules(() => {
     for key in [Key.escape, :enter, :char('?'), :char(' '), :char('q')] {
       if ui.is_pressed(key) { state.mode = :playing }
     }

@@ -248,7 +248,9 @@ test "the rules are offered at the start, and fit on the screen" {
   var player = new_player(:stray_twist)
   expect player.press("").contains("Press ? for the rules")
   shown = player.press("?w")
-  expect wording.rules.lines().all(line => shown.contains(line))
+  flowed = shown.replace("│", " ").words().list().join(" ")
+  for rule in wording.rules { expect flowed.contains("{rule.name} {rule.text}") }
+  for example in swap_examples { expect has_picture(shown, example) }
   expect not player.press(escape).contains("How to play")
   expect player.state.game.trail.moves.is_empty()
 }
@@ -279,9 +281,18 @@ test "in 60 columns, the rules still show that runs with level ends can't swap" 
 test "at any width, each example of a swap is whole, over its own answer" {
   var player = new_player(:stray_twist)
   _ = player.press("?")
-  for columns in reverse 16..=80 {
-    player.session.resize((columns, 100))
+
+  // In 24 rows the page may have to scroll, which lays it out another way.
+  (narrowest, rows) = each((16, 100), (40, 24))
+  for columns in reverse narrowest..=80 {
+    player.session.resize((columns, rows))
     shown = player.frame().text()
     for example in swap_examples { expect has_picture(shown, example) }
   }
+}
+
+test "on a small screen, Page Down reaches the end of the rules" {
+  var player = Player { state: App.new(:stray_twist, 1), session: ui.Session.new((40, 20)) }
+  expect not player.press("?").contains("back.")
+  expect player.press("\x1b[6~".repeat(3)).contains("back.")
 }

@@ -5,28 +5,59 @@ import ./grid { Cell, Line }
 import ./moves { Move, Refusal }
 import ./replay { Replay }
 
-// This fits a dialog in 80 by 24. It names every key, since a narrow terminal has no sidebar.
-pub const rules = """
-  Untangle the yarn until every loop is a plain rectangle, outside
-  all the others. Each row and each column holds one run of yarn.
+// A paragraph of the rules. Its text wraps to fit the screen, and its pictures don't.
+pub data Rule { name: Text, text: Text, pictures: List<Text> = [] }
 
-  SWAP    Select a run with the arrows, and push it past its neighbor
-          with w a s d, or Shift and an arrow. Their spans have to be
-          separate, or one strictly inside the other:
+pub const picture_width = 10
 
-          ╭──╮          ╭────────╮       ╭─────X        X──╮
-                ╭──╮       ╭──╮             X─────╮     X─────╮
-          yes           yes              no             no
-
-  ROLL    Push a run off the edge, and it comes around the other side.
-
-  SHRINK  Two runs of one step meet at a kink (◆). Select either, or
-          press Tab, and Space takes it out. Short runs slide easily,
-          so make one and slide it to the end of a run that it joins.
-
-  u undo   r start over   g show solution   n new puzzle   1-8 level
-  When it's solved:   p replay   Enter next level          q quit
-  """
+// These fit a dialog in 80 by 24. They name every key, since a narrow terminal has no sidebar.
+pub const rules: List<Rule> = [
+  Rule {
+    name: "GOAL",
+    text: "Untangle the yarn until every loop is a plain rectangle, outside all the others. "
+      + "Each row and each column holds one run of yarn.",
+  },
+  Rule {
+    name: "SWAP",
+    text: "Select a run with the arrows, and push it past its neighbor with w a s d, or Shift and "
+      + "an arrow. Their spans have to be separate, or one strictly inside the other:",
+    pictures: [
+      """
+        ╭──╮
+              ╭──╮
+        yes
+        """,
+      """
+        ╭────────╮
+           ╭──╮
+        yes
+        """,
+      """
+        ╭─────X
+           X─────╮
+        no
+        """,
+      """
+        X──╮
+        X─────╮
+        no
+        """,
+    ],
+  },
+  Rule { name: "ROLL", text: "Push a run off the edge, and it comes around the other side." },
+  Rule {
+    name: "SHRINK",
+    text: "Two runs of one step meet at a kink (◆). Select either, or press Tab, and Space takes "
+      + "it out. Short runs slide easily, so make one and slide it to the end of a run that it "
+      + "joins.",
+  },
+  Rule {
+    name: "KEYS",
+    text: "u undoes, r starts over, g shows a solution, n deals a new puzzle, 1-8 change the "
+      + "level and q quits. When it's solved, p replays it and Enter goes on. In a replay, Space "
+      + "pauses, ← and → step, and Esc goes back.",
+  },
+]
 
 // Such as "row 3" or "column C".
 fn line_name(line: Line) -> Text { "{line.axis.name} {board.label(line)}" }
