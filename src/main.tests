@@ -67,3 +67,11 @@ test "a level that doesn't exist is refused" {
   Env.arguments = ["--level", each("0", "9", "x")]
   expect main() == 2 and Stdout.out.is_empty()
 }
+
+test "on a terminal with 16 colors, no loop is bright red" {
+  run_as_written()
+  Env.vars["TERM"] = "linux"
+  Env.arguments = ["--level", "8", "--puzzle", "1"]
+  Stdin.after(1s, "q")
+  expect main() == 0 and not Stdout.out.contains(";91m")
+}
