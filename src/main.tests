@@ -2,6 +2,7 @@
 import sockets { FakeSignals }
 import system { FakeEnv, FakeLog, FakeStdin, FakeStdout }
 import unix { FakeTerminal }
+import extra/tui { Color }
 
 with Env = FakeEnv.new(),
   Log = FakeLog.new(),
@@ -74,4 +75,35 @@ test "on a terminal with 16 colors, no loop is bright red" {
   Env.arguments = ["--level", "8", "--puzzle", "1"]
   Stdin.after(1s, "q")
   expect main() == 0 and not Stdout.out.contains(";91m")
+}
+
+const basic_colors: [Color; 8] = [:black, :red, :green, :yellow, :blue, :magenta, :cyan, :white]
+
+// The colors in which any of the glyphs are drawn. A bright color counts as its dark one.
+fn hues_of(frame: tui.Frame, glyphs: Str) -> List<Color> {
+  var hues = List<Color>()
+  for runs in frame.runs() {
+    for run in runs.filter(run => glyphs.chars.any(glyph => run.text.contains("{glyph}"))) {
+      match run.style.color {
+        :usual => {}
+        :numbered(number) if number < 16 => hues.push_unique(basic_colors[number % 8])
+        else => hues.push_unique(run.style.color)
+      }
+    }
+  }
+
+  hues
+}
+
+test "on any terminal with colors, each loop has its own, and none has a mark's" {
+  run_as_written()
+  Env.vars["TERM"] = each("linux", "xterm-256color")
+  Env.arguments = ["--level", "8", "--puzzle", "1"]
+  Stdin.after(1s, "q")
+  expect main() == 0
+
+  var pane = tui.Pane.new(80, 24, 0)
+  _ = pane.push(Stdout.out.cut_bytes("\x1b[?1049l").0)  // up to where it leaves the full screen
+  hues = hues_of(pane.frame(0), "╭╮╰╯")
+  expect hues.size == 4 and not hues.any(hue => hue is :red | :yellow | :black | :white)
 }
