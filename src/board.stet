@@ -21,8 +21,9 @@ const spacings = [
 const left_margin = 4
 const top_margin = 1
 
-// Red and yellow are kept for the marks.
-const yarn_colors: [Color; 4] = [:numbered(38), :numbered(170), :numbered(71), :numbered(173)]
+// Red and yellow are kept for the marks. With only 16 colors, these are cyan, magenta, green and
+// blue.
+const yarn_colors: [Color; 4] = [:numbered(38), :numbered(170), :numbered(71), :numbered(63)]
 
 pub const kink_glyph = "◆"
 const kink_style = Style { color: :yellow, bold: true }
