@@ -105,6 +105,11 @@ test "Shift and an arrow pushes too" {
   expect player.state.game.selected == Line { axis: :row, at: 1 }
 }
 
+test "Backspace undoes on a terminal that sends it as Ctrl-H" {
+  var player = new_player(:stray_twist)
+  expect player.press("w\x08").contains("Moves     0")
+}
+
 test "a solved puzzle stays solved until a move is undone" {
   var player = player_of("aa. .aa a.a")
   expect player.press("{up}\t").contains("shrink its kink with Space")
