@@ -84,7 +84,7 @@ fn Showing.after(self, input: Input) -> Showing {
 
 fn ModelPlayer.on_board(edit self, input: Input) {
   match input {
-    :key('u' | '\x7f') => @undo()
+    :key('u' | '\x7f' | '\x08') => @undo()
     :key('g') => @page = :replay(Showing { moves: @solution })
     :key('?') => @page = :rules
     :key(key) if key is 'r' | 'n' | 'q' | '1'..='8' => @ask(key)

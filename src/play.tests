@@ -166,7 +166,7 @@ const shift_arrows: List<Input> =
 
 // These include some that do nothing anywhere.
 const all_inputs: List<Input> =
-  arrows + shift_arrows + keys("wasd \tu\x7frgnpy?q\r\x1b0123456789xW") + [Input.wait]
+  arrows + shift_arrows + keys("wasd \tu\x7f\x08rgnpy?q\r\x1b0123456789xW") + [Input.wait]
 
 // Mostly picks something that suits the page, or a walk would seldom get far or get back.
 fn random_input(expected: ModelPlayer, edit rng: Rng) -> Input {
