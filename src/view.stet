@@ -87,7 +87,7 @@ fn show_game(edit state: App) {
     handle_moves(edit state.game)
   }
 
-  if ui.is_pressed(:char('u')) or ui.is_pressed(:backspace) { state.game.undo() }
+  if ui.is_pressed(:char('u')) or is_backspace_pressed() { state.game.undo() }
   if ui.is_pressed(:char('g')) { state.mode = :replaying(Replay.new(state.puzzle.solution)) }
   if ui.is_pressed(:char('?')) { state.mode = :reading_rules }
   if ui.is_pressed(:char('r')) { state.request(:restart) }
@@ -95,6 +95,11 @@ fn show_game(edit state: App) {
   for index, level in Level.all {
     if ui.is_pressed(:char(Char(u8('1' + index)))) { state.request(:deal(level)) }
   }
+}
+
+// Some terminals send Backspace as Ctrl-H.
+fn is_backspace_pressed() -> Bool {
+  ui.is_pressed(:backspace) or ui.is_pressed(:char('h'), mods: :ctrl)
 }
 
 fn confirmation_dialog(edit state: App, request: Request) {
