@@ -19,6 +19,9 @@ pub type App {
 
 pub fn App.new(level: Level, number: u32) -> App {
   claim result.game.trail.positions == [result.puzzle.tangle()] and not result.game.is_solved()
+  claim result.level == level
+    and result.number == number
+    and result.puzzle == snarl.deal(level, number)
 
   puzzle = snarl.deal(level, number)
   App { level, number, puzzle, game: Game.new(puzzle.tangle()) }
@@ -77,7 +80,9 @@ pub spec fn follows_grant(before: App, request: Request, next: App) -> Bool {
   match request {
     :restart => is_fresh and next == App { ..before, game: next.game, mode: :playing }
     :deal(level) => is_fresh
+      and not next.has_quit
       and next.level == level
+      and next.puzzle == snarl.deal(level, next.number)
       and (next.number == before.number +% 1 or before.is_repeated_at(level))
       and not next.puzzle.tangle().has_shape_of(before.puzzle.tangle())
     :quit => next == App { ..before, mode: :playing, has_quit: true }

@@ -39,6 +39,14 @@ pub fn Game.select(edit self, axis: Axis, direction: Direction) {
   claim never panics
   claim @trail == old @trail and @selected.axis == axis and @notice is none
 
+  // Every line can be reached, so every move can be made.
+  claim if axis == old @selected.axis {
+    @selected.at
+      == (old @selected.at + if direction is :back { -1 } else { 1 }).floor_mod(@tangle().size())
+  } else {
+    @tangle().corner_on(axis, @selected.at, old @selected.at) is not none
+  }
+
   run = @tangle().run(@selected)
   at = if axis == @selected.axis {
     grid.step(@selected.at, direction, @tangle().size())
@@ -57,11 +65,23 @@ pub fn Game.select_next_kink(edit self) {
   claim @trail == old @trail
   claim if @notice is none { @tangle().has_kink(@selected) } else { @selected == old @selected }
 
+  // The player is never told that there's no kink when there is one.
+  claim every line: Line {
+    if line.at < @tangle().size() and @tangle().has_kink(line) { @notice is none }
+  }
+
   kinks = List
     .filled_by(@tangle().size(), at => Line { axis: :row, at })
     .filter(line => @tangle().has_kink(line))
   following = kinks.first_where(line => @selected.axis is :row and line.at > @selected.at)
   line = following else kinks.first() else {
+    prove every at in 0..@tangle().size() { not @tangle().has_kink(Line { axis: :row, at }) }
+    prove every at in 0..@tangle().size() {
+      not @tangle().has_kink(Line { axis: :column, at })
+    } by {
+      grid.every_kink_has_a_row(@tangle(), at)
+    }
+
     @notice = :no_kinks
     return
   }

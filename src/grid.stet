@@ -198,6 +198,17 @@ pub fn Grid.has_kink(self, line: Line) -> Bool {
   @is_slack(line) and (first.is_short() or second.is_short())
 }
 
+// A search of the rows misses no kink.
+pub proof fn every_kink_has_a_row(tangle: Grid, column: Size) {
+  require column < tangle.size()
+
+  spec run = tangle.columns[column]
+  claim if tangle.has_kink(Line { axis: :column, at: column }) {
+    tangle.has_kink(Line { axis: :row, at: run.low })
+      or tangle.has_kink(Line { axis: :row, at: run.high })
+  }
+}
+
 // Removes a slack run, and joins its legs into one. The grid loses a row and a column.
 pub fn Grid.without(self, line: Line) -> Grid {
   require line.at < @size(), @is_slack(line)

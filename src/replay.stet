@@ -14,6 +14,7 @@ pub type Replay {
 
 pub fn Replay.new(take recorded: Trail) -> Replay {
   claim result.trail == recorded and result.done == 0 and result.tangle() == recorded.positions[0]
+  claim result.is_running
 
   Replay { trail: recorded }
 }

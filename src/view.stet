@@ -58,6 +58,21 @@ pub fn show(edit state: App) {
   // No key or timer can touch the player's moves from a replay or from the rules.
   claim if old state.mode is :replaying(_) | :reading_rules { state.game == old state.game }
 
+  // What's drawn is the replay that's under way, or else the player's own game.
+  claim screen.draw.calls.size == 1
+  claim before screen.draw(_, scene) {
+    scene
+      == if old state.mode is :replaying(shown) {
+        replay_scene(shown)
+      } else {
+        game_scene(old state.game)
+      }
+  }
+
+  // No key gets around the question that's asked before moves are lost.
+  claim never uses App.grant except [App.request, confirmation_dialog]
+  claim never uses Game.new except [App.grant]
+
   match state.mode {
     :playing => show_game(edit state)
     :replaying(shown) => {
@@ -79,7 +94,23 @@ pub fn show(edit state: App) {
 }
 
 fn show_game(edit state: App) {
+  claim if (old state.game).is_solved() { Game.push never called and Game.shrink never called }
+
+  // `p` shows the player's own moves, once they've finished. Only `g` gives the solution away.
+  claim before Replay.new(recorded) {
+    if ui.is_pressed(:char('p')) returned true {
+      (old state.game).is_solved() and recorded == old state.game.trail
+    } else {
+      ui.is_pressed(:char('g')) returned true and recorded == old state.puzzle.solution
+    }
+  }
+
+  claim after ui.is_pressed(key, _, _) returned true {
+    if key == :char('p') { Replay.new called }
+  }
+
   screen.draw(state, game_scene(state.game))
+  if ui.is_pressed(:char('g')) { state.mode = :replaying(Replay.new(state.puzzle.solution)) }
   if state.game.is_solved() {
     if ui.is_pressed(:char('p')) { state.mode = :replaying(Replay.new(state.game.trail)) }
     if ui.is_pressed(:enter) { state.request(:deal(state.next_level())) }
@@ -88,7 +119,6 @@ fn show_game(edit state: App) {
   }
 
   if ui.is_pressed(:char('u')) or is_backspace_pressed() { state.game.undo() }
-  if ui.is_pressed(:char('g')) { state.mode = :replaying(Replay.new(state.puzzle.solution)) }
   if ui.is_pressed(:char('?')) { state.mode = :reading_rules }
   if ui.is_pressed(:char('r')) { state.request(:restart) }
   if ui.is_pressed(:char('n')) { state.request(:deal(state.level)) }
@@ -106,6 +136,10 @@ fn confirmation_dialog(edit state: App, request: Request) {
   // Nothing is lost unless the player says yes.
   claim before App.grant(_, granted) {
     granted == request and ui.is_pressed(:char('y')) returned true
+  }
+
+  claim after ui.is_pressed(key, _, _) returned true {
+    if key == :char('y') { App.grant called }
   }
 
   claim if App.grant never called {
