@@ -57,6 +57,8 @@ pub fn Grid.size(self) -> Size { @rows.size }
 
 // Every row, and then every column.
 pub fn Grid.lines(self) -> List<Line> {
+  claim every line in result { line.at < @size() }
+
   Axis.all.flat_map(axis => List.filled_by(@size(), at => Line { axis, at }))
 }
 

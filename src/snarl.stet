@@ -57,14 +57,18 @@ pub fn deal(level: Level, number: u32) -> Puzzle {
 
 // Buries kinks in the level's plain loops until the grid has the level's size.
 fn snarled(level: Level, edit rng: Rng) -> Puzzle {
+  claim terminates
+  claim never panics except [loops.crossing_count]  // whose count would overflow on a vast grid
   claim result.tangle().size() == level.size and result.solution.end() == loops.plain(level.loops)
 
   var puzzle = Puzzle { solution: Trail.new(loops.plain(level.loops)) }
   while puzzle.tangle().size() < level.size {
     invariant puzzle.tangle().size() <= level.size
       and puzzle.solution.end() == loops.plain(level.loops)
+    decreases level.size - puzzle.tangle().size()
 
     tries = List.filled_by(kinks_to_try, _ => puzzle.with_buried_kink(edit rng))
+    prove every each in tries { each.tangle().size() == puzzle.tangle().size() + 1 }
     puzzle = tries.max_by(each => (tightness(each.tangle()), messiness(each.tangle())))
       else panic("no kink was tried")
   }
@@ -127,10 +131,14 @@ fn Puzzle.push(edit self, line: Line, direction: Direction) {
 
 // Returns none if every push leads to a grid that the snarl has already been through.
 fn Puzzle.choose_push(self, edit rng: Rng) -> (Line, Direction)? {
+  claim if result is some((line, direction)) { may_push(@tangle(), line, direction) }
+
   var pushes = allowed_pushes(@tangle())
   rng.shuffle(edit pushes)
   var choices = List<(Line, Direction)>()
   for (line, direction) in pushes {
+    invariant every each in choices { may_push(@tangle(), each.0, each.1) }
+
     if choices.size == pushes_to_compare { break }
     if not @solution.positions.has(pushed(@tangle(), line, direction)) {
       choices.push((line, direction))
@@ -141,11 +149,19 @@ fn Puzzle.choose_push(self, edit rng: Rng) -> (Line, Direction)? {
 }
 
 fn pushed(tangle: Grid, line: Line, direction: Direction) -> Grid {
+  proved require may_push(tangle, line, direction)
+
   moves.after(tangle, Move { line, action: :push(direction) })
+}
+
+spec fn may_push(tangle: Grid, line: Line, direction: Direction) -> Bool {
+  line.at < tangle.size() and moves.refusal(tangle, Move { line, action: :push(direction) }) is none
 }
 
 // Each swap and roll that's allowed, once.
 fn allowed_pushes(tangle: Grid) -> List<(Line, Direction)> {
+  claim every each in result { may_push(tangle, each.0, each.1) }
+
   var pushes = List<(Line, Direction)>()
   for line in tangle.lines() {
     if line.at == 0 { pushes.push((line, :back)) }
