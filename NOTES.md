@@ -29,6 +29,7 @@
 - Tab selects the next row down that's part of a kink, going around. From a column, it starts at the
   top.
 - Esc, Enter, Space, `?` and `q` each close the rules. `n` or Esc says no to a question, and `y` yes.
+  Saying no returns to the board, even from a replay.
 - A solved puzzle takes no more moves until one is undone.
 - Undone and refused moves aren't counted or replayed.
 - Starting over, leaving a puzzle or quitting with `q` asks first if there are moves to lose and the
@@ -37,5 +38,8 @@
   It's seldom the shortest.
 - Each new puzzle has the next number that doesn't give the same tangle again, in any colors. Enter
   on the last level deals another of that level.
-- Below 72 columns the sidebar is hidden. If the grid doesn't fit at all, a message takes its place.
+- Below 72 columns the sidebar is hidden, and the puzzle's number with it. A message is cut off after
+  two rows.
+- If the grid doesn't fit at the size that it was dealt, a message takes its place, even once it has
+  shrunk. The keys still work.
 - The rules wrap to the terminal's width. If they're then too tall, Page Up and Page Down scroll them.

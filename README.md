@@ -63,30 +63,37 @@ until it forms a kink, and shrink that.
   of them. Then nothing crosses.
 - Every puzzle that's dealt has its level's size and starts unfinished. It has a solution, made of
   allowed moves, that finishes it at the last move and no sooner, with its level's number of loops.
-  That a deal always ends, without a panic, is only tested.
+- Past level 1, removing runs of one step until none is left doesn't make the loops plain. A new
+  puzzle never has the shape of the one that it replaces. Both are checked on every deal, which tries
+  again until they hold. Making each snarl ends, but that some try passes is only tested.
+- A new game is the puzzle that its level and number stand for.
 
 **Playing**
 - A push or a shrink makes and records just that move on the selected line. If it's refused, only
-  the message changes. Selecting a line changes neither the grid nor the moves.
+  the message changes. A finished puzzle takes neither.
+- Selecting a line changes neither the grid nor the moves. It goes to the next line, or around a
+  corner of the selected run. The search for a kink finds one whenever there is one.
 - Undo restores the grid, the selection and the moves from just before the last move. None of these
   actions can panic.
-- A replay starts at the first grid of the record that it's given, and each step goes forward or
-  back by one recorded move. Nothing pressed in a replay or on the rules page changes the game.
+- `p` replays only the player's own finished game, and only `g` the solution. A replay starts at its
+  record's first grid, and each step goes forward or back by one recorded move. Nothing pressed in a
+  replay or on the rules page changes the game.
 - A request to start over, leave or quit asks first just when there are moves and the puzzle isn't
-  finished. The dialog carries it out only on `y`.
-- A game is handed to the screen with its own grid and move count, the refused swap's ends to mark,
-  and "Loose at last" exactly when it's finished. The proofs stop there, before the drawing.
+  finished. The dialog carries it out on `y`, and only then. No key starts a game another way.
+- The screen is handed the replay's grid, or else the player's own with its move count, the refused
+  swap's ends to mark, and "Loose at last" exactly when it's finished. The proofs stop there, before
+  the drawing.
 
 ## What's only tested
 - That no move knots, unknots or links loops. The moves above are the standard ones on a grid
   diagram, which are known to keep a link as it is, but that theorem isn't proved here. The tests
   count the Fox colorings of random knots and links before and after each move.
-- Which key does what, where the arrows, Tab and a shrink put the selection, that a finished puzzle
-  takes no moves, and that `p` and `g` replay the right record. The tests play every level beside a
-  plain model of the program, and compare the state and the screen after each key.
+- Which key does what, apart from the above, and which corner or kink an arrow, Tab or a shrink
+  selects. The tests play every level beside a plain model of the program, and compare the state and
+  the screen after each key.
 - The drawing, with the vertical run on top, and the count of crossings, both against a plain model.
-- That a puzzle starts with a crossing and, past level 1, doesn't fall apart at the first tug.
-- The messages, the options, and that the terminal is put back.
+- That a puzzle starts with a crossing.
+- The messages, the rules page, the colors, the options, and that the terminal is put back.
 
 Outside the moves and the finish test, indexes and arithmetic that the compiler can't prove safe are
 checked at run time.
