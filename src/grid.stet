@@ -58,6 +58,10 @@ pub fn Grid.size(self) -> Size { @rows.size }
 // Every row, and then every column.
 pub fn Grid.lines(self) -> List<Line> {
   claim every line in result { line.at < @size() }
+  claim every at in 0..@size() {
+    result.get(at) == Line { axis: :row, at }
+      and result.get(@size() + at) == Line { axis: :column, at }
+  }
 
   Axis.all.flat_map(axis => List.filled_by(@size(), at => Line { axis, at }))
 }
@@ -73,6 +77,19 @@ pub fn Grid.run(self, line: Line) -> Run {
 
 // Whether the two grids have their corners in the same cells, whatever their colors.
 pub fn Grid.has_shape_of(self, other: Grid) -> Bool {
+  claim result
+    == (@size() == other.size() and every row in 0..@size() {
+      every column in 0..@size() {
+        (@corner_at(row, column) is none) == (other.corner_at(row, column) is none)
+      }
+    })
+
+  prove every row, run in @rows {
+    @corner_at(row, run.low) is not none
+      and @corner_at(row, run.high) is not none
+      and run.high < @size()
+  }
+
   @size() == other.size() and every at, run in @rows { run.has_span_of(other.rows[at]) }
 }
 

@@ -191,8 +191,17 @@ fn tightness(tangle: Grid) -> Int {
 
 // A slack run can always be slid along until it makes a kink, so this much takes no thought.
 fn without_slack(take tangle: Grid) -> Grid {
+  claim every at in 0..result.size() {
+    not result.is_slack(Line { axis: :row, at }) and not result.is_slack(Line { axis: :column, at })
+  }
+
   while tangle.lines().first_where(line => tangle.is_slack(line)) is some(line) {
     tangle = tangle.without(line)
+  }
+
+  spec lines = tangle.lines()
+  prove every at in 0..tangle.size() {
+    not tangle.is_slack(lines[at]) and not tangle.is_slack(lines[tangle.size() + at])
   }
 
   tangle
