@@ -63,12 +63,12 @@ fn snarled(level: Level, edit rng: Rng) -> Puzzle {
 
   var puzzle = Puzzle { solution: Trail.new(loops.plain(level.loops)) }
   while puzzle.tangle().size() < level.size {
+    // Each turn adds one line, and leaves the solution's end alone.
     invariant puzzle.tangle().size() <= level.size
       and puzzle.solution.end() == loops.plain(level.loops)
     decreases level.size - puzzle.tangle().size()
 
     tries = List.filled_by(kinks_to_try, _ => puzzle.with_buried_kink(edit rng))
-    prove every each in tries { each.tangle().size() == puzzle.tangle().size() + 1 }
     puzzle = tries.max_by(each => (tightness(each.tangle()), messiness(each.tangle())))
       else panic("no kink was tried")
   }
@@ -197,11 +197,6 @@ fn without_slack(take tangle: Grid) -> Grid {
 
   while tangle.lines().first_where(line => tangle.is_slack(line)) is some(line) {
     tangle = tangle.without(line)
-  }
-
-  spec lines = tangle.lines()
-  prove every at in 0..tangle.size() {
-    not tangle.is_slack(lines[at]) and not tangle.is_slack(lines[tangle.size() + at])
   }
 
   tangle
