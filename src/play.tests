@@ -66,6 +66,8 @@ fn Pair.compare(edit self) {
   }
 }
 
+const punctuation = ascii_set(",:")
+
 fn expect_game(shown: Str, expected: ModelPlayer) {
   is_solved = expected.is_solved()
   marks = if is_solved {
@@ -80,7 +82,8 @@ fn expect_game(shown: Str, expected: ModelPlayer) {
     == not (is_solved or expected.is_told_off)
   expect shown.contains("Snagged at") == not expected.marked.is_empty()
   for cell in expected.marked {
-    expect shown.count(" {Char(u8('A' + cell.column))}{cell.row + 1}") == 1
+    name = "{Char(u8('A' + cell.column))}{cell.row + 1}"
+    expect shown.words().filter(word => word.trim_chars(punctuation) == name).size == 1
   }
 }
 
@@ -194,6 +197,11 @@ test "random keys at any level do what the model does" (level: Level, number: u3
   set_time_limit(120s)
   var pair = Pair.new(level, number)
   pair.wander(seed, 100)
+}
+
+test "so do keys that snag at both I1 and I13, whose names begin alike" {
+  var pair = Pair.new(:stray_twist, 556724667)
+  pair.wander(0, 100)
 }
 
 test "so do the keys that solve a puzzle, and random ones after them" (
