@@ -69,6 +69,13 @@ fn snarled(level: Level, edit rng: Rng) -> Puzzle {
     decreases level.size - puzzle.tangle().size()
 
     tries = List.filled_by(kinks_to_try, _ => puzzle.with_buried_kink(edit rng))
+
+    // So it doesn't matter to the proof which one is kept.
+    prove every each in tries {
+      each.tangle().size() == puzzle.tangle().size() + 1
+        and each.solution.end() == puzzle.solution.end()
+    }
+
     puzzle = tries.max_by(each => (tightness(each.tangle()), messiness(each.tangle())))
       else panic("no kink was tried")
   }
