@@ -1,12 +1,10 @@
 # Notes
 
 ## Open questions about the spec
-- **What is a "tiny kink"?** We take it to be a corner where two runs meet that are each one step
-  long, unless they're two sides of a closed square. A short run between long ones has to be slid
-  to the end of one first. (The looser reading, that any short run can go, lets most puzzles fall
-  apart under the one key.)
-- **Is a loop inside another one "separate"?** We say no. The puzzle ends when every loop is a
-  rectangle that lies wholly outside the others.
+- **Is it help when `g` only says to undo?** We say yes, and count it as a hint. No solution was
+  shown, so the finish doesn't say that one was watched.
+- **Is it help to watch `g` on a finished puzzle, and then undo and finish again?** We say no, since
+  the ticket only counts `g` on an unfinished one.
 
 ## Rules that must always hold
 1. Every row and every column holds exactly two corners.
@@ -18,8 +16,16 @@
 5. Every puzzle that I'm dealt starts tangled and can be solved.
 6. I'm told that I've finished exactly when the loops are plain and separate.
 7. Undo takes me back to just where I was, and a replay shows just the moves that I kept, in order.
+8. From any grid that I can reach, doing what the hints say finishes the puzzle, in just the number
+   of moves promised. No hinted move is refused.
+9. Asking for a hint or watching a solution never changes my grid or my moves.
+10. I'm told "with no help" exactly when I've had none since the deal or since starting over.
 
 ## Other rules that a player would notice
+- A kink is a corner where two runs meet that are each one step long, unless they're two sides of a
+  closed square.
+- A loop inside another isn't separate. The puzzle ends when every loop is a rectangle that lies
+  wholly outside the others.
 - A roll is never refused.
 - Two runs with ends that are level can't swap, even the twin sides of one rectangle. Only the level
   ends are marked then.
@@ -34,12 +40,28 @@
 - Undone and refused moves aren't counted or replayed.
 - Starting over, leaving a puzzle or quitting with `q` asks first if there are moves to lose and the
   puzzle isn't solved. Ctrl-C doesn't ask.
-- Watching a solution starts from the puzzle as it was dealt, and leaves the player's moves alone.
-  It's seldom the shortest.
+- `h` selects the line to move next, clears any refusal, and names the move, its key and the moves
+  to go. It does nothing on a finished puzzle, in a replay, on the rules page or in a question.
+- A second `h` makes that move, or that undo, only if no other key came between, even one that does
+  nothing. The hint stays on the screen for as long as a refusal would.
+- A grid keeps the hint that it was given until the player starts over, however they come back to
+  it. So the hinted move counts down even if it's made from the other line of the swap or the kink.
+- A hint is to undo only if no way forward is found. It has no count and selects nothing, and it
+  gives way if a later hint leads through that grid.
+- The same keys on the same puzzle give the same hints, after starting over too.
+- Par is the number of moves that the hints take from the deal, and never more than the snarling run
+  backward. The pars of numbers 0 to 19 of all eight levels total 4,000 at most.
+- A number always deals the same grid. A deal, a hint or `g` takes under a second.
+- `g` shows the moves that the hints would give, from the player's grid, or from the deal once the
+  puzzle is finished. Where the hint is to undo, it says that instead. It leaves the selection alone.
+- A hint is counted once until the grid changes, by a move or an undo. Undo takes back no help, and
+  starting over or a new puzzle clears it.
+- The finish gives the moves, the par and the hints, or "after watching the solution" if `g` was
+  watched while the puzzle was unfinished.
 - Each new puzzle has the next number that doesn't give the same tangle again, in any colors. Enter
   on the last level deals another of that level.
-- Below 72 columns the sidebar is hidden, and the puzzle's number with it. A message is cut off after
-  two rows.
+- Below 72 columns the sidebar is hidden, and the puzzle's number and the count of hints with it.
+  The top line has the moves and the par. A message is cut off after two rows.
 - If the grid doesn't fit at the size that it was dealt, a message takes its place, even once it has
   shrunk. The keys still work.
 - The rules wrap to the terminal's width. If they're then too tall, Page Up and Page Down scroll them.
