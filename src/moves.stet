@@ -261,3 +261,22 @@ pub fn push_back(line: Line, direction: Direction, size: Size) -> Move {
 
   Move { line: landing(line, direction, size), action: :push(direction.opposite) }
 }
+
+pub spec fn may_push(tangle: Grid, line: Line, direction: Direction) -> Bool {
+  line.at < tangle.size() and refusal(tangle, Move { line, action: :push(direction) }) is none
+}
+
+// Each swap and roll that's allowed, once.
+pub fn allowed_pushes(tangle: Grid) -> List<(Line, Direction)> {
+  claim every each in result { may_push(tangle, each.0, each.1) }
+
+  var pushes = List<(Line, Direction)>()
+  for line in tangle.lines() {
+    if line.at == 0 { pushes.push((line, :back)) }
+    if refusal(tangle, Move { line, action: :push(:forward) }) is none {
+      pushes.push((line, :forward))
+    }
+  }
+
+  pushes
+}

@@ -1,6 +1,7 @@
 // Grids for the tests, and pictures of them.
 import random
 import ./grid { Grid }
+import ./moves { Action, Move }
 import ./runs { Run }
 
 // A picture has a word for each row, with a dot for an empty cell and a letter for a corner. The
@@ -49,4 +50,23 @@ pub fn shuffled(size: Size, seed: u32) -> Grid {
   })
 
   from_cells(rows)
+}
+
+// One of the moves that are allowed, at random.
+pub fn random_move(tangle: Grid, edit rng: random.Rng, may_shrink: Bool) -> Move {
+  actions: List<Action> = [:push(:back), :push(:forward), :shrink]
+  allowed = tangle.lines()
+    .flat_map(line => actions.map(action => Move { line, action }))
+    .filter(move => (may_shrink or move.action is :push(_)) and moves.refusal(tangle, move) is none)
+  rng.choice(allowed) else panic("a roll is always allowed")
+}
+
+// The grid after that many random moves.
+pub fn wandered(take tangle: Grid, count: Size, seed: u32, may_shrink: Bool) -> Grid {
+  var rng = random.new(seed)
+  for _ in 0..count {
+    tangle = moves.after(tangle, random_move(tangle, edit rng, may_shrink))
+  }
+
+  tangle
 }

@@ -138,13 +138,13 @@ fn Puzzle.push(edit self, line: Line, direction: Direction) {
 
 // Returns none if every push leads to a grid that the snarl has already been through.
 fn Puzzle.choose_push(self, edit rng: Rng) -> (Line, Direction)? {
-  claim if result is some((line, direction)) { may_push(@tangle(), line, direction) }
+  claim if result is some((line, direction)) { moves.may_push(@tangle(), line, direction) }
 
-  var pushes = allowed_pushes(@tangle())
+  var pushes = moves.allowed_pushes(@tangle())
   rng.shuffle(edit pushes)
   var choices = List<(Line, Direction)>()
   for (line, direction) in pushes {
-    invariant every each in choices { may_push(@tangle(), each.0, each.1) }
+    invariant every each in choices { moves.may_push(@tangle(), each.0, each.1) }
 
     if choices.size == pushes_to_compare { break }
     if not @solution.positions.has(pushed(@tangle(), line, direction)) {
@@ -156,28 +156,9 @@ fn Puzzle.choose_push(self, edit rng: Rng) -> (Line, Direction)? {
 }
 
 fn pushed(tangle: Grid, line: Line, direction: Direction) -> Grid {
-  proved require may_push(tangle, line, direction)
+  proved require moves.may_push(tangle, line, direction)
 
   moves.after(tangle, Move { line, action: :push(direction) })
-}
-
-spec fn may_push(tangle: Grid, line: Line, direction: Direction) -> Bool {
-  line.at < tangle.size() and moves.refusal(tangle, Move { line, action: :push(direction) }) is none
-}
-
-// Each swap and roll that's allowed, once.
-fn allowed_pushes(tangle: Grid) -> List<(Line, Direction)> {
-  claim every each in result { may_push(tangle, each.0, each.1) }
-
-  var pushes = List<(Line, Direction)>()
-  for line in tangle.lines() {
-    if line.at == 0 { pushes.push((line, :back)) }
-    if moves.refusal(tangle, Move { line, action: :push(:forward) }) is none {
-      pushes.push((line, :forward))
-    }
-  }
-
-  pushes
 }
 
 fn messiness(tangle: Grid) -> Int {
@@ -189,7 +170,7 @@ fn messiness(tangle: Grid) -> Int {
 fn tightness(tangle: Grid) -> Int {
   core = without_slack(tangle)
   var smallest = core.size()
-  for (line, direction) in allowed_pushes(core) {
+  for (line, direction) in moves.allowed_pushes(core) {
     smallest = min(smallest, without_slack(pushed(core, line, direction)).size())
   }
 

@@ -1,3 +1,5 @@
+import ./samples
+
 test "a puzzle starts tangled, and its solution leads to its plain loops" (
   level: Level,
   number: u32,
@@ -29,4 +31,19 @@ test "past the first level, a puzzle doesn't fall apart when its slack is pulled
 
 test "nor does one of level 2 whose first snarl came out loose" {
   expect without_slack(deal(:dropped_stitch, each(6297, 9340, 14776)).tangle()).size() > 2
+}
+
+// Players pass these numbers on, so a change to the code that the deal shares mustn't move them.
+test "numbers 0 to 19 of each level deal the grids that they always have" {
+  set_time_limit(120s)
+  var digest: u32 = 0
+  for level in Level.all {
+    for number in 0..20 {
+      for mark in samples.picture(deal(level, u32(number)).tangle()).bytes {
+        digest = digest *% 31 +% u32(mark)
+      }
+    }
+  }
+
+  expect digest == 3327883804
 }
