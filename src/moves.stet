@@ -39,6 +39,10 @@ pub fn refusal(tangle: Grid, move: Move) -> Refusal? {
   }
 }
 
+pub spec fn is_allowed(tangle: Grid, move: Move) -> Bool {
+  move.line.at < tangle.size() and refusal(tangle, move) is none
+}
+
 fn push_refusal(tangle: Grid, line: Line, direction: Direction) -> Refusal? {
   require line.at < tangle.size()
 
