@@ -1,5 +1,6 @@
 // The program's state: which puzzle is on the table, and how far the player has got with it.
 import ./game { Game }
+import ./guide { Guide }
 import ./replay { Replay }
 import ./snarl { Level, Puzzle }
 
@@ -12,10 +13,16 @@ pub type App {
   pub readonly level: Level,
   pub readonly number: u32,
   pub readonly puzzle: Puzzle,
+  pub readonly par: Size,
+  // It grows as the player asks for help, and it's frozen so that each key needn't copy it.
+  pub readonly guide: Frozen<Guide>,
   pub game: Game,
   pub mode: Mode = :playing,
   pub readonly has_quit: Bool = false,
 }
+  // Par is the number of moves that the hints take from the deal, whatever they've learned since.
+  claim @guide.moves_to_go(@puzzle.tangle()) == @par
+  claim @par <= @puzzle.solution.moves.size
 
 pub fn App.new(level: Level, number: u32) -> App {
   claim result.game.trail.positions == [result.puzzle.tangle()] and not result.game.is_solved()
@@ -24,7 +31,9 @@ pub fn App.new(level: Level, number: u32) -> App {
     and result.puzzle == snarl.deal(level, number)
 
   puzzle = snarl.deal(level, number)
-  App { level, number, puzzle, game: Game.new(puzzle.tangle()) }
+  opening = Guide.new(puzzle)
+  par = opening.moves_to_go(puzzle.tangle()) else panic("a new guide knows the deal")
+  App { level, number, puzzle, par, guide: Frozen.of(opening), game: Game.new(puzzle.tangle()) }
 }
 
 // The last level is followed by more of the same.

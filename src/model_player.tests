@@ -1,10 +1,11 @@
 // A plain model of the whole program, written from README.md and NOTES.md. It shares only the deal
-// with the real one.
+// and the search with the real one.
 import ./grid { Axis, Cell, Direction, Line }
 import ./model
 import ./moves { Action, Move }
 import ./samples
 import ./snarl { Level }
+import ./solver
 
 pub type Input =
   | arrow(Axis, Direction)
@@ -24,6 +25,7 @@ pub data ModelPlayer {
   number: u32,
   start: Cells,
   solution: List<Move>,
+  par_moves: List<Move>,
   kept: List<Move> = [],
   cells: Cells,
   selected: Line = Line { axis: :row, at: 0 },
@@ -36,8 +38,17 @@ pub data ModelPlayer {
 pub fn ModelPlayer.new(level: Level, number: u32) -> ModelPlayer {
   puzzle = snarl.deal(level, number)
   start = samples.cells_of(puzzle.tangle())
-  ModelPlayer { level, number, start, solution: puzzle.solution.moves, cells: start }
+  solution = puzzle.solution.moves
+  par_moves = if search(start) is some(found) and found.size < solution.size {
+    found
+  } else {
+    solution
+  }
+
+  ModelPlayer { level, number, start, solution, par_moves, cells: start }
 }
+
+fn search(cells: Cells) -> List<Move>? { solver.solve(samples.from_cells(cells))?.moves }
 
 pub fn ModelPlayer.is_solved(self) -> Bool {
   model.is_untangled(samples.from_cells(@cells), @level.loops)
@@ -116,13 +127,7 @@ fn ModelPlayer.ask(edit self, key: Char) {
 fn ModelPlayer.carry_out(edit self, key: Char) {
   match key {
     'q' => @has_quit = true
-    'r' => self = ModelPlayer {
-      level: @level,
-      number: @number,
-      start: @start,
-      solution: @solution,
-      cells: @start,
-    }
+    'r' => self = ModelPlayer.new(@level, @number)
     'n' => @deal(@level)
     '\r' => @deal(Level.all[min(Int(@level) + 1, 7)])
     else => @deal(Level.all[Int(key) - Int('1')])

@@ -135,7 +135,7 @@ fn expect_board(shown: Str, expected: ModelPlayer, cells: Cells, marks: Marks, m
   expect shown.contains("Loops     {expected.level.loops} ")
   expect shown.contains("Grid      {cells.size} → {2 * expected.level.loops} ")
   expect shown.contains("Crossings {model.crossing_count(cells)} ")
-  expect shown.contains("Moves     {move_count} ")
+  expect shown.contains("Moves     {move_count} (par {expected.par_moves.size}) ")
 }
 
 // Follows the puzzle's solution from its start.

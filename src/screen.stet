@@ -39,7 +39,8 @@ pub fn draw(state: App, scene: Scene) {
         sidebar(state, scene)
       })
     } else {
-      ui.label("{state.level.title}, {scene.move_count.with_noun("move", "moves")}", style: bold)
+      moves = scene.move_count.with_noun("move", "moves")
+      ui.label("{state.level.title}, {moves} (par {state.par})", style: bold)
       yarn(state, scene)
     }
 
@@ -69,7 +70,7 @@ fn sidebar(state: App, scene: Scene) {
     entry("Loops", faint, "{state.level.loops}")
     entry("Grid", faint, "{size} → {2 * state.level.loops}")
     entry("Crossings", faint, "{loops.crossing_count(scene.tangle)}")
-    entry("Moves", faint, "{scene.move_count}")
+    entry("Moves", faint, "{scene.move_count} (par {state.par})")
     ui.separator()
     for (key, purpose) in scene.keys { entry(key, bold, purpose) }
   })

@@ -134,7 +134,7 @@ test "below 72 columns, a line takes the sidebar's place" {
   player.session.resize((columns, 24))
   shown = player.press("w")
   expect shown.contains("Crossings") == (columns == 72)
-  expect shown.contains("Gordian Skein, 1 move") == (columns == 71)
+  expect shown.contains("Gordian Skein, 1 move (par {player.state.par})") == (columns == 71)
   expect not shown.contains("needs a larger terminal")
 }
 
@@ -299,5 +299,6 @@ test "at any width, each example of a swap is whole, over its own answer" {
 test "on a small screen, Page Down reaches the end of the rules" {
   var player = Player { state: App.new(:stray_twist, 1), session: ui.Session.new((40, 20)) }
   expect not player.press("?").contains("back.")
-  expect player.press("\x1b[6~".repeat(3)).contains("back.")
+  shown = player.press("\x1b[6~".repeat(3))
+  expect shown.contains("back.") and shown.contains("beat it.")
 }

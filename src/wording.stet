@@ -57,6 +57,10 @@ pub const rules: List<Rule> = [
       + "level and q quits. When it's solved, p replays it and Enter goes on. In a replay, Space "
       + "pauses, ← and → step, and Esc goes back.",
   },
+  Rule {
+    name: "PAR",
+    text: "The number of moves that the hints take from the deal. You may beat it.",
+  },
 ]
 
 // Such as "row 3" or "column C".
