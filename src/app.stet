@@ -39,6 +39,27 @@ pub fn App.new(level: Level, number: u32) -> App {
 // The last level is followed by more of the same.
 pub fn App.next_level(self) -> Level { Level.all.get(Int(@level) + 1) else @level }
 
+// Shows a hint, or does what it says if the last key showed it.
+pub fn App.take_hint(edit self) {
+  proved require not @game.is_solved()
+  claim game.follows_hint(old @game, @guide.hint((old @game).tangle()), @game)
+  claim guide.extends((old @guide).value, @guide.value) and @mode == old @mode
+
+  @explore()
+  @game.take_hint(@guide.hint(@game.tangle()))
+}
+
+// Looks for a way on from the player's grid, unless one is known.
+fn App.explore(edit self) {
+  claim guide.extends((old @guide).value, @guide.value)
+  claim @game == old @game and @mode == old @mode
+
+  if @guide.moves_to_go(@game.tangle()) is not none { return }
+  var wider = copy @guide.value
+  wider.explore(@game.tangle())
+  @guide = Frozen.of(wider)
+}
+
 // Asks first if the player is partway through the puzzle, since these keys are near the others.
 pub fn App.request(edit self, request: Request) {
   claim if (old @game).trail.moves.size > 0 and not (old @game).is_solved() {
@@ -59,7 +80,12 @@ pub fn App.grant(edit self, request: Request) {
 
   @mode = :playing
   match request {
-    :restart => @game = Game.new(@puzzle.tangle())
+    :restart => {
+      @game = Game.new(@puzzle.tangle())
+
+      // The hints mustn't depend on where the player went before.
+      @guide = Frozen.of(Guide.new(@puzzle))
+    }
     :deal(level) => self = @with_new_puzzle(level)
     :quit => @has_quit = true
   }
@@ -85,9 +111,13 @@ spec fn App.is_repeated_at(self, level: Level) -> Bool {
 
 // Whether `next` is the state once the request has been carried out.
 pub spec fn follows_grant(before: App, request: Request, next: App) -> Bool {
-  is_fresh = next.game.trail.positions == [next.puzzle.tangle()] and next.mode is :playing
+  is_fresh = next.game.trail.positions == [next.puzzle.tangle()]
+    and next.game.hint_count == 0
+    and next.guide.value == Guide.new(next.puzzle)
+    and next.mode is :playing
   match request {
-    :restart => is_fresh and next == App { ..before, game: next.game, mode: :playing }
+    :restart => is_fresh
+      and next == App { ..before, guide: next.guide, game: next.game, mode: :playing }
     :deal(level) => is_fresh
       and not next.has_quit
       and next.level == level

@@ -1,21 +1,34 @@
 // One puzzle as it's being played. This module knows nothing about the screen.
 import ./grid { Axis, Direction, Grid, Line }
+import ./guide { Hint }
 import ./loops
 import ./moves { Action, Move, Refusal }
 import ./trail { Trail }
 
-// Why the last key did nothing.
-pub type Notice = refused(Refusal) | pushed_lengthwise | no_kinks | nothing_to_undo
+// Why the last key did nothing, or the hint that it asked for.
+pub type Notice = refused(Refusal) | pushed_lengthwise | no_kinks | nothing_to_undo | hint(Hint)
+
+// What has come of hints since the grid last changed.
+pub type HintStage =
+  | unasked
+  | counted  // One was given, so asking again is free.
+  | offered  // The last key asked for it, so asking again makes its move.
 
 pub type Game {
   pub readonly trail: Trail,
   pub readonly selected: Line = Line { axis: :row, at: 0 },
   pub readonly notice: Notice? = none,
+  pub readonly hint_count: Size = 0,
+  pub readonly hint_stage: HintStage = :unasked,
 }
   claim @selected.at < @trail.end().size()
+  // No hint is on the screen, or about to be followed, without having been counted.
+  claim @hint_stage is :unasked or @hint_count > 0
+  claim if @notice is some(:hint(_)) { @hint_stage is not :unasked }
 
 pub fn Game.new(take start: Grid) -> Game {
   claim result.trail.positions == [start] and result.notice is none
+  claim result.hint_count == 0 and result.hint_stage is :unasked
 
   Game { trail: Trail.new(start) }
 }
@@ -37,7 +50,7 @@ pub fn Game.is_solved(self) -> Bool {
 // the corner that lies in that direction.
 pub fn Game.select(edit self, axis: Axis, direction: Direction) {
   claim never panics
-  claim @trail == old @trail and @selected.axis == axis and @notice is none
+  claim self == Game { ..old self, selected: @selected, notice: none } and @selected.axis == axis
 
   // Every line can be reached, so every move can be made.
   claim if axis == old @selected.axis {
@@ -62,7 +75,7 @@ pub fn Game.select(edit self, axis: Axis, direction: Direction) {
 
 pub fn Game.select_next_kink(edit self) {
   claim never panics
-  claim @trail == old @trail
+  claim self == Game { ..old self, selected: @selected, notice: @notice }
   claim if @notice is none { @tangle().has_kink(@selected) } else { @selected == old @selected }
 
   // The player is never told that there's no kink when there is one.
@@ -129,6 +142,7 @@ fn Game.play(edit self, action: Action, selected_after: Line) {
 
   @selected = selected_after
   @notice = none
+  @hint_stage = :unasked
 }
 
 // The selection goes back to where it was before the move.
@@ -143,7 +157,75 @@ pub fn Game.undo(edit self) {
 
   @selected = move.line
   @notice = none
+  @hint_stage = :unasked
 }
+
+// Shows the hint, or does what it says if the last key showed it.
+pub fn Game.take_hint(edit self, hint: Hint) {
+  proved require fits(hint, @tangle())
+  claim follows_hint(old self, hint, self)
+
+  if @hint_stage is not :offered {
+    @show_hint(hint)
+    @hint_stage = :offered
+    return
+  }
+
+  :take_step(step) = hint else return @undo()
+  @selected = step.move.line
+  match step.move.action {
+    :push(direction) => @push(@selected.axis, direction)
+    :shrink => @shrink()
+  }
+}
+
+fn Game.show_hint(edit self, hint: Hint) {
+  proved require fits(hint, @tangle())
+
+  if @hint_stage is :unasked { @hint_count += 1 }
+  if hint is :take_step(step) { @selected = step.move.line }
+  @notice = :hint(hint)
+  @hint_stage = :counted
+}
+
+// After this, asking for the hint only shows it again.
+pub fn Game.pass_up_hint(edit self) {
+  claim @hint_stage is not :offered and self == Game { ..old self, hint_stage: @hint_stage }
+  claim (@hint_stage is :unasked) == (old @hint_stage is :unasked)
+
+  if @hint_stage is :offered { @hint_stage = :counted }
+}
+
+spec fn fits(hint: Hint, tangle: Grid) -> Bool {
+  if hint is :take_step(step) { moves.is_allowed(tangle, step.move) } else { true }
+}
+
+// Whether `next` is the game after the player has asked for a hint, and that's the one that there
+// is.
+pub spec fn follows_hint(before: Game, hint: Hint, next: Game) -> Bool {
+  if before.hint_stage is not :offered {
+    return shows_hint(before, hint, next) and next.hint_stage is :offered
+  }
+
+  match hint {
+    :take_step(step) => next.trail.moves == before.trail.moves + [step.move]
+      and next.notice is none
+      and next.hint_stage is :unasked
+      and next.trail.start() == before.trail.start()
+      and has_same_help(before, next)
+    :undo => follows_undo(before, next)
+  }
+}
+
+// Showing a hint leaves the grid and the moves alone, and counts it once until the grid changes.
+pub spec fn shows_hint(before: Game, hint: Hint, next: Game) -> Bool {
+  next.trail == before.trail
+    and next.notice == :hint(hint)
+    and next.selected == (if hint is :take_step(step) { step.move.line } else { before.selected })
+    and next.hint_count == before.hint_count + if before.hint_stage is :unasked { 1 } else { 0 }
+}
+
+pub spec fn has_same_help(before: Game, next: Game) -> Bool { next.hint_count == before.hint_count }
 
 // Whether `next` is the game after the player has tried that action on the selected line. If it's
 // allowed, just that move is made and recorded. If not, nothing changes but the notice.
@@ -154,6 +236,8 @@ pub spec fn follows_try(before: Game, action: Action, next: Game) -> Bool {
     none => next.trail.moves == before.trail.moves + [move]
       and next.trail.positions == before.trail.positions + [moves.after(before.tangle(), move)]
       and next.notice is none
+      and next.hint_stage is :unasked
+      and has_same_help(before, next)
   }
 }
 
@@ -164,10 +248,12 @@ pub spec fn follows_undo(before: Game, next: Game) -> Bool {
     and next.trail.positions + [before.tangle()] == before.trail.positions
     and next.selected == last.line
     and next.notice is none
+    and next.hint_stage is :unasked
+    and has_same_help(before, next)
 }
 
 // Undo takes the player back to just where they were: the grid, the selection and the moves before.
 pub proof fn undo_reverses_a_move(before: Game, action: Action, played: Game, undone: Game) {
   require follows_try(before, action, played), played.notice is none, follows_undo(played, undone)
-  claim undone == Game { ..before, notice: none }
+  claim undone == Game { ..before, notice: none, hint_stage: :unasked }
 }

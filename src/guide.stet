@@ -13,6 +13,8 @@ import ./trail { Trail }
 // The move to make next. `to_go` includes it.
 pub data Step { move: Move, to_go: Size }
 
+pub type Hint = take_step(Step) | undo
+
 pub type Guide { steps: Map<Grid, Step> }
   claim every tangle, step in @steps { is_one_closer(@steps, tangle, step) }
 
@@ -48,6 +50,16 @@ pub fn Guide.moves_to_go(self, tangle: Grid) -> Size? { count_in(@steps, tangle)
 
 // Returns none if no way is known, or the grid is finished.
 pub fn Guide.step_from(self, tangle: Grid) -> Step? { copy @steps.get(tangle) }
+
+pub fn Guide.hint(self, tangle: Grid) -> Hint {
+  proved require not loops.is_untangled(tangle)
+  claim match result {
+    :take_step(step) => @step_from(tangle) == step and moves.is_allowed(tangle, step.move)
+    :undo => @moves_to_go(tangle) is none
+  }
+
+  if @step_from(tangle) is some(step) { :take_step(step) } else { :undo }
+}
 
 // Looks for a way from that grid, unless one is known.
 pub fn Guide.explore(edit self, tangle: Grid) {

@@ -20,6 +20,9 @@ pub data Showing { moves: List<Move>, done: Size = 0, is_running: Bool = true }
 // A question is about the key that raised it.
 pub type Page = board | rules | question(Char) | replay(Showing)
 
+// The moves that are left, or none for a hint to undo.
+pub data Advice { moves: List<Move>? }
+
 pub data ModelPlayer {
   level: Level,
   number: u32,
@@ -32,6 +35,12 @@ pub data ModelPlayer {
   is_told_off: Bool = false,
   marked: List<Cell> = [],
   page: Page = :board,
+  // Each grid on the way to a finish that has been worked out, and the moves from there.
+  ways: List<(Cells, List<Move>)> = [],
+  advice: Advice? = none,
+  hints: Int = 0,
+  has_hint_for_grid: Bool = false,
+  has_just_asked: Bool = false,
   has_quit: Bool = false,
 }
 
@@ -45,10 +54,43 @@ pub fn ModelPlayer.new(level: Level, number: u32) -> ModelPlayer {
     solution
   }
 
-  ModelPlayer { level, number, start, solution, par_moves, cells: start }
+  var player = ModelPlayer { level, number, start, solution, par_moves, cells: start }
+  player.remember(start, par_moves)
+  player
 }
 
 fn search(cells: Cells) -> List<Move>? { solver.solve(samples.from_cells(cells))?.moves }
+
+fn ModelPlayer.remember(edit self, take cells: Cells, way: [Move]) {
+  for at, move in way {
+    @ways.push((copy cells, copy way[at..]))
+    cells = model.after(cells, move) else panic("a hinted move isn't allowed")
+  }
+}
+
+fn ModelPlayer.known_way(self, cells: Cells) -> List<Move>? {
+  @ways.first_where(way => way.0 == cells).map(way => copy way.1)
+}
+
+// A grid keeps its hint, so a new way ends like the first old one that it meets.
+fn ModelPlayer.way_on(edit self) -> List<Move>? {
+  if @known_way(@cells) is some(way) { return way }
+  found = try search(@cells)
+  var cells = copy @cells
+  var stops = List<Cells>()
+  for move in found {
+    stops.push(cells)
+    cells = model.after(cells, move) else panic("a hinted move isn't allowed")
+  }
+
+  var way = List<Move>()
+  for at, stop in reverse stops {
+    way = @known_way(stop) else ([found[at]] + way)
+    @ways.push((copy stop, copy way))
+  }
+
+  way
+}
 
 pub fn ModelPlayer.is_solved(self) -> Bool {
   model.is_untangled(samples.from_cells(@cells), @level.loops)
@@ -65,6 +107,7 @@ pub fn ModelPlayer.cells_after(self, made: [Move]) -> Cells {
 }
 
 pub fn ModelPlayer.receive(edit self, input: Input) {
+  if input is not :wait | :key('h') { @has_just_asked = false }
   match copy @page {
     :board => @on_board(input)
     :rules => if input is :key('\x1b' | '\r' | '?' | ' ' | 'q') { @page = :board }
@@ -116,8 +159,28 @@ fn ModelPlayer.on_unsolved_board(edit self, input: Input) {
     :key(' ') =>
       @play(:shrink, Line { axis: @selected.axis.across, at: model.ends(@cells, @selected).0 })
     :key('\t') => @select_kink()
+    :key('h') => if @has_just_asked { @follow_hint() } else { @ask_for_hint() }
     else => {}
   }
+}
+
+fn ModelPlayer.ask_for_hint(edit self) {
+  way = @way_on()
+  @select(if way is some(left) { left[0].line } else { @selected })
+  if not @has_hint_for_grid { @hints += 1 }
+  (@advice, @has_hint_for_grid, @has_just_asked) = (Advice { moves: way }, true, true)
+}
+
+// Presses the key that the hint names.
+fn ModelPlayer.follow_hint(edit self) {
+  left = @way_on() else return @receive(:key('u'))
+  @receive(:key(key_for(left[0])))
+}
+
+pub fn key_for(move: Move) -> Char {
+  :push(direction) = move.action else return ' '
+  (back, forward) = if move.line.axis is :row { ('w', 's') } else { ('a', 'd') }
+  if direction is :back { back } else { forward }
 }
 
 fn ModelPlayer.ask(edit self, key: Char) {
@@ -144,11 +207,11 @@ fn without_colors(cells: Cells) -> List<List<Bool>> {
 }
 
 fn ModelPlayer.select(edit self, line: Line) {
-  (@selected, @is_told_off, @marked) = (line, false, [])
+  (@selected, @is_told_off, @marked, @advice) = (line, false, [], none)
 }
 
 fn ModelPlayer.tell_off(edit self, take marked: List<Cell> = []) {
-  (@is_told_off, @marked) = (true, marked)
+  (@is_told_off, @marked, @advice) = (true, marked, none)
 }
 
 fn ModelPlayer.neighbor(self, direction: Direction) -> Line {
@@ -184,11 +247,13 @@ fn ModelPlayer.play(edit self, action: Action, next: Line) {
   )
 
   @kept.push(move)
+  @has_hint_for_grid = false
   @select(next)
 }
 
 fn ModelPlayer.undo(edit self) {
   move = @kept.pop() else return @tell_off()
   @cells = @cells_after(@kept)
+  @has_hint_for_grid = false
   @select(move.line)
 }

@@ -6,7 +6,7 @@ import ./app { App }
 import ./board { Marks }
 import ./grid { Axis, Direction }
 import ./model
-import ./model_player { Cells, Input, ModelPlayer, Page, Showing }
+import ./model_player { Advice, Cells, Input, ModelPlayer, Page, Showing }
 import ./moves { Move }
 import ./samples
 import ./snarl { Level }
@@ -79,7 +79,12 @@ fn expect_game(shown: Str, expected: ModelPlayer) {
   expect_board(shown, expected, expected.cells, marks, expected.kept.size)
   expect shown.contains("Loose at last") == is_solved
   expect shown.contains(" Push {expected.selected.axis.name} ")
-    == not (is_solved or expected.is_told_off)
+    == not (is_solved or expected.is_told_off or expected.advice is not none)
+  expect shown.contains("Hint:") == (expected.advice is not none)
+  if expected.advice is some(advice) {
+    expect shown.contains(hint_in_words(advice, expected.cells.size))
+  }
+
   expect shown.contains("Snagged at") == not expected.marked.is_empty()
   for cell in expected.marked {
     name = "{Char(u8('A' + cell.column))}{cell.row + 1}"
@@ -100,6 +105,13 @@ fn expect_replay(shown: Str, expected: ModelPlayer, showing: Showing) {
     "Move {showing.done + 1} of {showing.moves.size}: {in_words(move, cells.size)}."
   )
   expect shown.contains("(paused)") == not showing.is_running
+}
+
+fn hint_in_words(advice: Advice, size: Size) -> Text {
+  left = advice.moves else return "Hint: undo (u)."
+  key = if left[0].action is :shrink { "Space" } else { "{model_player.key_for(left[0])}" }
+  noun = if left.size == 1 { "move" } else { "moves" }
+  "Hint: {in_words(left[0], size)} ({key}). {left.size} {noun} to go."
 }
 
 fn in_words(move: Move, size: Size) -> Text {
@@ -136,6 +148,7 @@ fn expect_board(shown: Str, expected: ModelPlayer, cells: Cells, marks: Marks, m
   expect shown.contains("Grid      {cells.size} → {2 * expected.level.loops} ")
   expect shown.contains("Crossings {model.crossing_count(cells)} ")
   expect shown.contains("Moves     {move_count} (par {expected.par_moves.size}) ")
+  expect shown.contains("Hints     {expected.hints} ")
 }
 
 // Follows the puzzle's solution from its start.
@@ -169,13 +182,13 @@ const shift_arrows: List<Input> =
 
 // These include some that do nothing anywhere.
 const all_inputs: List<Input> =
-  arrows + shift_arrows + keys("wasd \tu\x7f\x08rgnpy?q\r\x1b0123456789xW") + [Input.wait]
+  arrows + shift_arrows + keys("wasd \tu\x7f\x08rghnpy?q\r\x1b0123456789xWH") + [Input.wait]
 
 // Mostly picks something that suits the page, or a walk would seldom get far or get back.
 fn random_input(expected: ModelPlayer, edit rng: Rng) -> Input {
   likely = match expected.page {
     :board if expected.is_solved() => keys("ppppuu\r")
-    :board => arrows + arrows + shift_arrows + keys("wasdwasd  \t\tuug")
+    :board => arrows + arrows + shift_arrows + keys("wasdwasd  \t\tuughhhhhh")
     :replay(_) => arrows + keys("  \x1b") + [Input.wait, :wait, :wait]
     :question(_) => keys("ynn\x1b")
     :rules => keys("\x1b\r? q")
@@ -229,6 +242,24 @@ test "at each level, a whole game is replayed both ways and then undone" {
   expect pair.expected.cells == pair.expected.start
 }
 
+test "hints lead to the finish from wherever random keys have led" (
+  level: Level,
+  number: u32,
+  seed: u32,
+) {
+  set_time_limit(120s)
+  var pair = Pair.new(level, number), rng = random.new(seed)
+  strays = arrows + shift_arrows + keys("wasd \tuhh")
+  for _ in 0..40 { pair.send(rng.choice(strays) else panic("no inputs")) }
+  if pair.expected.is_solved() { return }
+
+  for input in keys("xh") { pair.send(input) }
+  promised = pair.expected.advice?.moves?.size else panic("the hint is to undo")
+  total = pair.expected.kept.size + promised
+  for _ in 1..2 * promised { pair.send(:key('h')) }
+  expect pair.expected.is_solved() and pair.expected.kept.size == total
+}
+
 test "every key does what the model does, on every page" {
   set_time_limit(120s)
   var pair = Pair.new(:stray_twist, 1)
@@ -238,6 +269,11 @@ test "every key does what the model does, on every page" {
     (false, ""),
     (false, "w"),
     (false, "w?"),
+    (false, "h"),
+    (false, "whh"),
+    (false, "wh?"),
+    (false, "whg"),
+    (false, "whr"),
     (false, "wg"),
     (false, "wg "),
     (false, "wr"),
@@ -250,4 +286,7 @@ test "every key does what the model does, on every page" {
   if is_solved { pair.solve() }
   for input in keys(before) { pair.send(input) }
   pair.send(each(all_inputs))
+
+  // What `h` does depends on the key before it.
+  if not pair.expected.has_quit { pair.send(:key('h')) }
 }

@@ -12,6 +12,9 @@ const sidebar_width = 27
 // A narrower terminal gives all of its width to the board.
 const min_columns_for_sidebar = 72
 
+// A shorter terminal has no room for the lines that divide the sidebar.
+const min_rows_for_separators = 26
+
 const rules_width = 80
 const picture_gap = 5
 
@@ -32,11 +35,11 @@ pub data Scene {
 }
 
 pub fn draw(state: App, scene: Scene) {
-  ui.with_size((columns, _) => {
+  ui.with_size((columns, rows) => {
     if columns >= min_columns_for_sidebar {
       ui.row(height: :fill, gap: 1, () => {
         yarn(state, scene)
-        sidebar(state, scene)
+        sidebar(state, scene, has_separators: rows >= min_rows_for_separators)
       })
     } else {
       moves = scene.move_count.with_noun("move", "moves")
@@ -61,17 +64,18 @@ fn yarn(state: App, scene: Scene) {
   })
 }
 
-fn sidebar(state: App, scene: Scene) {
+fn sidebar(state: App, scene: Scene, has_separators: Bool) {
   size = scene.tangle.size()
   ui.panel("Loosen the Skein", width: :fixed(sidebar_width), padding: (1, 0), () => {
     ui.label(state.level.title, style: bold)
     ui.label("Level {Int(state.level) + 1}, no. {state.number}", style: faint)
-    ui.separator()
+    if has_separators { ui.separator() }
     entry("Loops", faint, "{state.level.loops}")
     entry("Grid", faint, "{size} → {2 * state.level.loops}")
     entry("Crossings", faint, "{loops.crossing_count(scene.tangle)}")
     entry("Moves", faint, "{scene.move_count} (par {state.par})")
-    ui.separator()
+    entry("Hints", faint, "{state.game.hint_count}")
+    if has_separators { ui.separator() }
     for (key, purpose) in scene.keys { entry(key, bold, purpose) }
   })
 }

@@ -26,6 +26,7 @@ const playing_keys: List<(Text, Text)> = [
   ("Tab", "next kink"),
   ("u", "undo"),
   ("r", "start over"),
+  ("h", "hint"),
   ("g", "show solution"),
   ("n", "new puzzle"),
   ("1 to {Level.all.size}", "change level"),
@@ -115,6 +116,7 @@ fn show_game(edit state: App) {
     if ui.is_pressed(:char('p')) { state.mode = :replaying(Replay.new(state.game.trail)) }
     if ui.is_pressed(:enter) { state.request(:deal(state.next_level())) }
   } else {
+    handle_hints(edit state)
     handle_moves(edit state.game)
   }
 
@@ -189,8 +191,13 @@ fn playing_scene(playing: Game) -> Scene {
   }
 
   if playing.notice is some(notice) {
-    scene.message = wording.notice(notice, playing.selected)
-    scene.message_style = Style { color: :red }
+    scene.message = wording.notice(notice, playing)
+    scene.message_style = if notice is :hint(_) {
+      Style { bold: true }
+    } else {
+      Style { color: :red }
+    }
+
     if notice is :refused(:snagged(_, ends)) { scene.marks.interfering = ends }
   }
 
@@ -231,6 +238,18 @@ fn handle_moves(edit playing: Game) {
 
   if ui.is_pressed(:char(' ')) { playing.shrink() }
   if ui.is_pressed(:tab) { playing.select_next_kink() }
+}
+
+fn handle_hints(edit state: App) {
+  proved require not state.game.is_solved()
+
+  // Only an `h` that comes straight after the hint makes its move.
+  ui.intercept_keys(event => {
+    if event is not :key(:char('h'), :plain) { state.game.pass_up_hint() }
+    false
+  })
+
+  if ui.is_pressed(:char('h')) { state.take_hint() }
 }
 
 fn handle_replay(edit mode: Mode) {

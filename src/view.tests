@@ -1,9 +1,12 @@
 // A Session runs the view with no terminal.
+import random
 import extra/tui { Frame }
 import ./grid { Line }
-import ./moves { Move }
+import ./model
+import ./moves { Action, Move }
 import ./samples { from_picture }
 import ./snarl { Level }
+import ./trail
 
 const up = "\x1b[A"
 const down = "\x1b[B"
@@ -300,5 +303,136 @@ test "on a small screen, Page Down reaches the end of the rules" {
   var player = Player { state: App.new(:stray_twist, 1), session: ui.Session.new((40, 20)) }
   expect not player.press("?").contains("back.")
   shown = player.press("\x1b[6~".repeat(3))
-  expect shown.contains("back.") and shown.contains("beat it.")
+  expect shown.contains("back.") and shown.contains("deal.")
+}
+
+// The puzzle of the ticket's cases. Its rows run A–C, B–D, A–E, C–D and B–E.
+fn player_of_24() -> Player {
+  player = Player { state: App.new(:stray_twist, 24) }
+  expect player.state.game.tangle() == from_picture("a.a.. .a.a. a...a ..aa. .a..a")
+  player
+}
+
+// The last two of 24 rows, as one line.
+fn message(shown: Str) -> Text { shown.lines()[22..].join(" ").words().list().join(" ") }
+
+fn has_score(shown: Str, moves: Int, hints: Int) -> Bool {
+  shown.contains("Moves     {moves} (par") and shown.contains("Hints     {hints} ")
+}
+
+test "a hint clears a refusal, and asking again after the rules is free and makes no move" {
+  var player = player_of_24()
+  expect player.press("s").contains("Snagged at C1 and B2")
+  shown = player.press("h")
+  expect shown.count("X") == 0 and has_score(shown, 0, 1)
+  expect message(shown).ends_with(". {player.state.par} moves to go.")
+  expect player.state.game.tangle() == player.state.puzzle.tangle()
+  _ = player.press("?" + escape)
+  expect player.press("h") == shown
+}
+
+test "a second h makes the move, undo brings its hint back, and starting over clears the count" {
+  var player = player_of_24()
+  first = message(player.press("h"))
+  expect has_score(player.press("h"), 1, 1)
+  second = player.press("h")
+  expect second.contains(" {player.state.par - 1} moves to go.") and has_score(second, 1, 2)
+  expect has_score(player.press("u"), 0, 2)
+  expect player.state.game.tangle() == player.state.puzzle.tangle()
+  again = player.press("h")
+  expect message(again) == first and has_score(again, 0, 3)
+  expect has_score(player.press("r"), 0, 0)
+}
+
+test "any key between two h's stops the move, but a wait or a resize doesn't" {
+  var player = player_of_24()
+  shown = player.press("h")
+  expect player.press(each("x", "\x1b[15~", "\x1b[200~h\x1b[201~")) == shown
+  expect player.press("h") == shown
+  player.session.resize((100, 30))
+  _ = player.wait(1m)
+  expect has_score(player.press("h"), 1, 1)
+}
+
+test "Ctrl-H after a hint undoes" {
+  var player = player_of_24()
+  expect has_score(player.press("wh\x08"), 0, 1)
+}
+
+test "the hinted move counts down when it's made from the other line of its swap or kink" {
+  var player = new_player(:pocket_tangle)
+  for to_go in reverse 1..=player.state.par {
+    expect player.press("h").contains(" {to_go.with_noun("move", "moves")} to go.")
+    before = copy player.state.game.tangle()
+    _ = player.press("h")
+    hinted = player.state.game.trail.moves.last() else panic("h made no move")
+    next = copy player.state.game.tangle()
+    twins = before.lines()
+      .flat_map(line => [Action.shrink, :push(:back)].map(action => Move { line, action }))
+      .filter(move => move != hinted and trail.leads_to(before, move, next))
+    _ = player.press("u")
+    player.make(twins.last() else hinted)
+  }
+
+  expect player.state.game.is_solved()
+}
+
+test "the same keys give the same hints after starting over" {
+  var player = new_player(:kittens_work)
+  before = copy player.state
+  _ = player.press("whwh{right}dhhry")
+  expect player.state == before
+}
+
+// No puzzle is known that leads to such a grid, so this one has linked rings.
+test "where no way is found, the hint is to undo, and a second h does" {
+  var player = player_of("a.a. .b.b a.a. .b.b")
+  shown = player.press("wh")
+  expect message(shown) == "Hint: undo (u)." and has_score(shown, 1, 1)
+  expect player.state.game.selected == Line { axis: :row, at: 3 }
+  expect has_score(player.press("h"), 0, 1)
+}
+
+test "after 200 random pushes on the last level, the hints count down to four separate loops" (
+  seed: u32,
+) {
+  set_time_limit(120s)
+  var player = Player { state: App.new(:gordian_skein, 14) }, rng = random.new(seed)
+  for _ in 0..200 {
+    edit game = player.state.game
+    move = samples.random_move(game.tangle(), edit rng, may_shrink: false)
+    while game.selected != move.line { game.select(move.line.axis, :forward) }
+    if move.action is :push(direction) { game.push(move.line.axis, direction) }
+  }
+
+  count =
+    message(player.press("h")).cut_text("). ").1?.cut(' ').0.to_int() else panic("it has no count")
+  for to_go in reverse 1..=count {
+    expect message(player.press("")).ends_with(" {to_go.with_noun("move", "moves")} to go.")
+    _ = player.press("hh")
+  }
+
+  expect player.state.game.trail.moves.size == 200 + count
+  expect model.is_untangled(player.state.game.tangle(), 4)
+}
+
+test "in 60 by 24, the top line has the par, a hint is whole, and the rules name h" {
+  var player = Player { state: App.new(:dropped_stitch, 0), session: ui.Session.new((60, 24)) }
+  par = player.state.par
+  expect player.press("").starts_with("Dropped Stitch, 0 moves (par {par})")
+  hint = message(player.press("h"))
+  expect hint.starts_with("Hint: ") and hint.ends_with(". {par} moves to go.")
+  expect player.press("?").contains("h gives a hint")
+}
+
+test "the sidebar is whole and names every key, in 24 rows or more" {
+  var player = Player { state: App.new(:gordian_skein, u32.max_value()) }
+  player.session.resize((80, each(24, 25, 26)))
+  shown = player.press("")
+  expect not shown.contains("…")
+  for key in [
+    "↑ ↓", "← →", "w a s d", "Space", "Tab", "u", "r", "h", "g", "n", "1 to 8", "?", "q",
+  ] {
+    expect shown.contains("│ {key.pad_end(10)}")
+  }
 }

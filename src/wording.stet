@@ -1,8 +1,9 @@
 // What the program says about the rules and the moves.
 import ./board
 import ./game { Game, Notice }
-import ./grid { Cell, Line }
-import ./moves { Move, Refusal }
+import ./grid { Axis, Cell, Line }
+import ./guide { Hint }
+import ./moves { Action, Move, Refusal }
 import ./replay { Replay }
 
 // A paragraph of the rules. Its text wraps to fit the screen, and its pictures don't.
@@ -53,13 +54,10 @@ pub const rules: List<Rule> = [
   },
   Rule {
     name: "KEYS",
-    text: "u undoes, r starts over, g shows a solution, n deals a new puzzle, 1-8 change the "
-      + "level and q quits. When it's solved, p replays it and Enter goes on. In a replay, Space "
-      + "pauses, ← and → step, and Esc goes back.",
-  },
-  Rule {
-    name: "PAR",
-    text: "The number of moves that the hints take from the deal. You may beat it.",
+    text: "h gives a hint, and h again makes its move. u undoes, r starts over, g shows a "
+      + "solution, n deals a new puzzle, 1-8 change the level and q quits. When it's solved, p "
+      + "replays it and Enter goes on. In a replay, Space pauses, ← and → step, and Esc goes back. "
+      + "Par is the number of moves that the hints take from the deal.",
   },
 ]
 
@@ -72,16 +70,31 @@ fn cell_name(cell: Cell) -> Text {
     + board.label(Line { axis: :row, at: cell.row })
 }
 
-pub fn notice(shown: Notice, selected: Line) -> Text {
+pub fn notice(shown: Notice, playing: Game) -> Text {
   match shown {
     :refused(reason) => refusal(reason)
-    :pushed_lengthwise => match selected.axis {
+    :pushed_lengthwise => match playing.selected.axis {
       :row => "A row moves up or down, with w or s. To select a column, press ← or →."
       :column => "A column moves sideways, with a or d. To select a row, press ↑ or ↓."
     }
     :no_kinks => "There are no kinks yet. Push lines until two short runs meet at a corner."
     :nothing_to_undo => "There's nothing to undo."
+    :hint(given) => "Hint: {advice(given, playing.tangle().size())}"
   }
+}
+
+fn advice(given: Hint, size: Size) -> Text {
+  :take_step(step) = given else return "undo (u)."
+  key = key_for(step.move.line.axis, step.move.action)
+  "{describe(step.move, size)} ({key}). {step.to_go.with_noun("move", "moves")} to go."
+}
+
+table key_for(axis: Axis, action: Action) -> Str {
+  :row    | :push(:back)    => "w"
+  :row    | :push(:forward) => "s"
+  :column | :push(:back)    => "a"
+  :column | :push(:forward) => "d"
+  _       | :shrink         => "Space"
 }
 
 fn refusal(reason: Refusal) -> Text {
