@@ -49,6 +49,31 @@ pub fn App.take_hint(edit self) {
   @game.take_hint(@guide.hint(@game.tangle()))
 }
 
+// Replays the moves that the hints would give: from the player's grid, or from the deal once that's
+// finished. If the hint is to undo, it's shown instead.
+pub fn App.watch_solution(edit self) {
+  spec played = old @game
+  spec start = if played.is_solved() { (old @puzzle).tangle() } else { played.tangle() }
+  claim @game.trail == played.trail and @game.selected == played.selected
+  claim guide.extends((old @guide).value, @guide.value)
+  claim if @guide.moves_to_go(start) is none {
+    @mode == old @mode and game.shows_hint(played, :undo, @game) and @game.hint_stage is :counted
+  } else {
+    @mode is :replaying(shown)
+      and @guide.is_route(start, shown.trail)
+      and shown.done == 0
+      and @game.hint_count == played.hint_count
+      and @game.has_watched == (played.has_watched or not played.is_solved())
+  }
+
+  @explore()
+  is_solved = @game.is_solved()
+  route = @guide.route_from(if is_solved { @puzzle.tangle() } else { @game.tangle() })
+    else return @game.show_hint(:undo)
+  if not is_solved { @game.note_watching() }
+  @mode = :replaying(Replay.new(route))
+}
+
 // Looks for a way on from the player's grid, unless one is known.
 fn App.explore(edit self) {
   claim guide.extends((old @guide).value, @guide.value)
@@ -113,6 +138,7 @@ spec fn App.is_repeated_at(self, level: Level) -> Bool {
 pub spec fn follows_grant(before: App, request: Request, next: App) -> Bool {
   is_fresh = next.game.trail.positions == [next.puzzle.tangle()]
     and next.game.hint_count == 0
+    and not next.game.has_watched
     and next.guide.value == Guide.new(next.puzzle)
     and next.mode is :playing
   match request {

@@ -20,6 +20,8 @@ pub type Game {
   pub readonly notice: Notice? = none,
   pub readonly hint_count: Size = 0,
   pub readonly hint_stage: HintStage = :unasked,
+  // Whether a solution was shown while the puzzle was unfinished.
+  pub readonly has_watched: Bool = false,
 }
   claim @selected.at < @trail.end().size()
   // No hint is on the screen, or about to be followed, without having been counted.
@@ -28,7 +30,7 @@ pub type Game {
 
 pub fn Game.new(take start: Grid) -> Game {
   claim result.trail.positions == [start] and result.notice is none
-  claim result.hint_count == 0 and result.hint_stage is :unasked
+  claim result.hint_count == 0 and result.hint_stage is :unasked and not result.has_watched
 
   Game { trail: Trail.new(start) }
 }
@@ -179,8 +181,9 @@ pub fn Game.take_hint(edit self, hint: Hint) {
   }
 }
 
-fn Game.show_hint(edit self, hint: Hint) {
+pub fn Game.show_hint(edit self, hint: Hint) {
   proved require fits(hint, @tangle())
+  claim shows_hint(old self, hint, self) and @hint_stage is :counted
 
   if @hint_stage is :unasked { @hint_count += 1 }
   if hint is :take_step(step) { @selected = step.move.line }
@@ -194,6 +197,12 @@ pub fn Game.pass_up_hint(edit self) {
   claim (@hint_stage is :unasked) == (old @hint_stage is :unasked)
 
   if @hint_stage is :offered { @hint_stage = :counted }
+}
+
+pub fn Game.note_watching(edit self) {
+  claim self == Game { ..old self, has_watched: true }
+
+  @has_watched = true
 }
 
 spec fn fits(hint: Hint, tangle: Grid) -> Bool {
@@ -223,9 +232,12 @@ pub spec fn shows_hint(before: Game, hint: Hint, next: Game) -> Bool {
     and next.notice == :hint(hint)
     and next.selected == (if hint is :take_step(step) { step.move.line } else { before.selected })
     and next.hint_count == before.hint_count + if before.hint_stage is :unasked { 1 } else { 0 }
+    and next.has_watched == before.has_watched
 }
 
-pub spec fn has_same_help(before: Game, next: Game) -> Bool { next.hint_count == before.hint_count }
+spec fn has_same_help(before: Game, next: Game) -> Bool {
+  next.hint_count == before.hint_count and next.has_watched == before.has_watched
+}
 
 // Whether `next` is the game after the player has tried that action on the selected line. If it's
 // allowed, just that move is made and recorded. If not, nothing changes but the notice.

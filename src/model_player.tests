@@ -15,7 +15,7 @@ pub type Input =
 
 pub type Cells = List<List<u8>>
 
-pub data Showing { moves: List<Move>, done: Size = 0, is_running: Bool = true }
+pub data Showing { start: Cells, moves: List<Move>, done: Size = 0, is_running: Bool = true }
 
 // A question is about the key that raised it.
 pub type Page = board | rules | question(Char) | replay(Showing)
@@ -41,6 +41,7 @@ pub data ModelPlayer {
   hints: Int = 0,
   has_hint_for_grid: Bool = false,
   has_just_asked: Bool = false,
+  has_watched: Bool = false,
   has_quit: Bool = false,
 }
 
@@ -97,8 +98,7 @@ pub fn ModelPlayer.is_solved(self) -> Bool {
 }
 
 // No grid is remembered, so undo and replay have to agree with playing it all again.
-pub fn ModelPlayer.cells_after(self, made: [Move]) -> Cells {
-  var cells = copy @start
+pub fn cells_after(take cells: Cells, made: [Move]) -> Cells {
   for move in made {
     cells = model.after(cells, move) else panic("a recorded move isn't allowed")
   }
@@ -128,7 +128,7 @@ fn Showing.after(self, input: Input) -> Showing {
   next = min(@done + 1, @moves.size)
   match input {
     :wait if @is_running => Showing { ..self, done: next, is_running: next < @moves.size }
-    :key(' ') if @done == @moves.size => Showing { moves: @moves }
+    :key(' ') if @done == @moves.size => Showing { start: @start, moves: @moves }
     :key(' ') => Showing { ..self, is_running: not @is_running }
     :arrow(:column, :back) => Showing { ..self, done: max(@done - 1, 0), is_running: false }
     :arrow(:column, :forward) => Showing { ..self, done: next, is_running: false }
@@ -139,10 +139,10 @@ fn Showing.after(self, input: Input) -> Showing {
 fn ModelPlayer.on_board(edit self, input: Input) {
   match input {
     :key('u' | '\x7f' | '\x08') => @undo()
-    :key('g') => @page = :replay(Showing { moves: @solution })
+    :key('g') => @watch()
     :key('?') => @page = :rules
     :key(key) if key is 'r' | 'n' | 'q' | '1'..='8' => @ask(key)
-    :key('p') if @is_solved() => @page = :replay(Showing { moves: @kept })
+    :key('p') if @is_solved() => @page = :replay(Showing { start: @start, moves: @kept })
     :key('\r') if @is_solved() => @ask('\r')
     else => if not @is_solved() { @on_unsolved_board(input) }
   }
@@ -159,16 +159,31 @@ fn ModelPlayer.on_unsolved_board(edit self, input: Input) {
     :key(' ') =>
       @play(:shrink, Line { axis: @selected.axis.across, at: model.ends(@cells, @selected).0 })
     :key('\t') => @select_kink()
-    :key('h') => if @has_just_asked { @follow_hint() } else { @ask_for_hint() }
+    :key('h') => if @has_just_asked {
+      @follow_hint()
+    } else {
+      @show_hint()
+      @has_just_asked = true
+    }
     else => {}
   }
 }
 
-fn ModelPlayer.ask_for_hint(edit self) {
+fn ModelPlayer.watch(edit self) {
+  if @is_solved() {
+    @page = :replay(Showing { start: @start, moves: @par_moves })
+    return
+  }
+
+  way = @way_on() else return @show_hint()
+  (@page, @has_watched) = (:replay(Showing { start: @cells, moves: way }), true)
+}
+
+fn ModelPlayer.show_hint(edit self) {
   way = @way_on()
   @select(if way is some(left) { left[0].line } else { @selected })
   if not @has_hint_for_grid { @hints += 1 }
-  (@advice, @has_hint_for_grid, @has_just_asked) = (Advice { moves: way }, true, true)
+  (@advice, @has_hint_for_grid) = (Advice { moves: way }, true)
 }
 
 // Presses the key that the hint names.
@@ -253,7 +268,7 @@ fn ModelPlayer.play(edit self, action: Action, next: Line) {
 
 fn ModelPlayer.undo(edit self) {
   move = @kept.pop() else return @tell_off()
-  @cells = @cells_after(@kept)
+  @cells = cells_after(@start, @kept)
   @has_hint_for_grid = false
   @select(move.line)
 }

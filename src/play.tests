@@ -94,7 +94,7 @@ fn expect_game(shown: Str, expected: ModelPlayer) {
 
 fn expect_replay(shown: Str, expected: ModelPlayer, showing: Showing) {
   next = showing.moves.get(showing.done)
-  cells = expected.cells_after(showing.moves[..showing.done])
+  cells = model_player.cells_after(showing.start, showing.moves[..showing.done])
   expect_board(shown, expected, cells, Marks { selected: next?.line }, showing.done)
   move = next else {
     expect shown.contains("That's the end")

@@ -102,16 +102,20 @@ fn show_game(edit state: App) {
     if ui.is_pressed(:char('p')) returned true {
       (old state.game).is_solved() and recorded == old state.game.trail
     } else {
-      ui.is_pressed(:char('g')) returned true and recorded == old state.puzzle.solution
+      App.watch_solution called
     }
   }
+
+  // Help is given only when it's asked for.
+  claim before App.watch_solution(_) { ui.is_pressed(:char('g')) returned true }
+  claim before App.take_hint(_) { ui.is_pressed(:char('h')) returned true }
 
   claim after ui.is_pressed(key, _, _) returned true {
     if key == :char('p') { Replay.new called }
   }
 
   screen.draw(state, game_scene(state.game))
-  if ui.is_pressed(:char('g')) { state.mode = :replaying(Replay.new(state.puzzle.solution)) }
+  if ui.is_pressed(:char('g')) { state.watch_solution() }
   if state.game.is_solved() {
     if ui.is_pressed(:char('p')) { state.mode = :replaying(Replay.new(state.game.trail)) }
     if ui.is_pressed(:enter) { state.request(:deal(state.next_level())) }

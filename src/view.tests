@@ -228,8 +228,7 @@ test "a stray key can't throw away a puzzle that's under way" {
 test "watching a solution leaves the player's own moves as they were" {
   var player = new_player(:two_ply)
   expect player.press("wg").contains("Move 1 of")
-  expect player.press(right.repeat(player.state.puzzle.solution.moves.size))
-    .contains("Grid      4 → 4")
+  expect player.press(right.repeat(100)).contains("Grid      4 → 4")
   expect player.press(escape).contains("Moves     1")
 }
 
@@ -391,6 +390,30 @@ test "where no way is found, the hint is to undo, and a second h does" {
   expect message(shown) == "Hint: undo (u)." and has_score(shown, 1, 1)
   expect player.state.game.selected == Line { axis: :row, at: 3 }
   expect has_score(player.press("h"), 0, 1)
+}
+
+test "where the hint is to undo, g says so, and counts as that hint" {
+  var player = player_of("a.a. .b.b a.a. .b.b")
+  shown = player.press("wg")
+  expect message(shown) == "Hint: undo (u)." and has_score(shown, 1, 1)
+  expect player.state.mode is :playing and not player.state.game.has_watched
+  expect player.press("h") == shown
+}
+
+test "g starts from the player's grid, and shows the moves that the hints then give" {
+  var player = player_of_24()
+  _ = player.press("w")
+  rolled = copy player.state.game.tangle()
+  _ = player.press("g")
+  :replaying(watched) = copy player.state.mode else panic("there's no replay")
+  count = watched.trail.moves.size
+  expect watched.tangle() == rolled and model.is_untangled(watched.trail.end(), 1)
+
+  expect has_score(player.press(escape), 1, 0) and player.state.game.tangle() == rolled
+  expect player.state.game.selected == Line { axis: :row, at: 4 }
+  expect player.press("h").contains(" {count} moves to go.")
+  _ = player.press("h".repeat(2 * count - 1))
+  expect player.state.game.trail.moves[1..] == watched.trail.moves
 }
 
 test "after 200 random pushes on the last level, the hints count down to four separate loops" (
