@@ -78,6 +78,7 @@ fn expect_game(shown: Str, expected: ModelPlayer) {
 
   expect_board(shown, expected, expected.cells, marks, expected.kept.size)
   expect shown.contains("Loose at last") == is_solved
+  if is_solved { expect shown.contains(finish_in_words(expected)) }
   expect shown.contains(" Push {expected.selected.axis.name} ")
     == not (is_solved or expected.is_told_off or expected.advice is not none)
   expect shown.contains("Hint:") == (expected.advice is not none)
@@ -105,6 +106,17 @@ fn expect_replay(shown: Str, expected: ModelPlayer, showing: Showing) {
     "Move {showing.done + 1} of {showing.moves.size}: {in_words(move, cells.size)}."
   )
   expect shown.contains("(paused)") == not showing.is_running
+}
+
+fn finish_in_words(expected: ModelPlayer) -> Text {
+  help = match (expected.has_watched, expected.hints) {
+    (true, _) => "after watching the solution"
+    (false, 0) => "with no help"
+    (false, 1) => "with 1 hint"
+    (false, count) => "with {count} hints"
+  }
+
+  "Loose at last, in {expected.kept.size} moves (par {expected.par_moves.size}), {help}!"
 }
 
 fn hint_in_words(advice: Advice, size: Size) -> Text {

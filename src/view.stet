@@ -66,7 +66,7 @@ pub fn show(edit state: App) {
       == if old state.mode is :replaying(shown) {
         replay_scene(shown)
       } else {
-        game_scene(old state.game)
+        game_scene(old state.game, old state.par)
       }
   }
 
@@ -81,11 +81,11 @@ pub fn show(edit state: App) {
       handle_replay(edit state.mode)
     }
     :confirming(request) => {
-      screen.draw(state, game_scene(state.game))
+      screen.draw(state, game_scene(state.game, state.par))
       confirmation_dialog(edit state, request)
     }
     :reading_rules => {
-      screen.draw(state, game_scene(state.game))
+      screen.draw(state, game_scene(state.game, state.par))
       rules_dialog(edit state)
     }
   }
@@ -114,7 +114,7 @@ fn show_game(edit state: App) {
     if key == :char('p') { Replay.new called }
   }
 
-  screen.draw(state, game_scene(state.game))
+  screen.draw(state, game_scene(state.game, state.par))
   if ui.is_pressed(:char('g')) { state.watch_solution() }
   if state.game.is_solved() {
     if ui.is_pressed(:char('p')) { state.mode = :replaying(Replay.new(state.game.trail)) }
@@ -174,15 +174,16 @@ fn rules_dialog(edit state: App) {
   })
 }
 
-fn game_scene(playing: Game) -> Scene {
+fn game_scene(playing: Game, par: Size) -> Scene {
   claim result.tangle == playing.tangle() and result.move_count == playing.trail.moves.size
   claim result.message.starts_with("Loose at last") == playing.is_solved()
+  claim if playing.is_solved() { result.message == wording.finish(playing, par) }
   claim result.marks.interfering == match playing.notice {
     some(:refused(:snagged(_, ends))) if not playing.is_solved() => ends
     else => []
   }
 
-  if playing.is_solved() { solved_scene(playing) } else { playing_scene(playing) }
+  if playing.is_solved() { solved_scene(playing, par) } else { playing_scene(playing) }
 }
 
 fn playing_scene(playing: Game) -> Scene {
@@ -208,13 +209,12 @@ fn playing_scene(playing: Game) -> Scene {
   scene
 }
 
-fn solved_scene(solved: Game) -> Scene {
-  move_count = solved.trail.moves.size
+fn solved_scene(solved: Game, par: Size) -> Scene {
   Scene {
     tangle: solved.tangle(),
     marks: Marks {},
-    move_count,
-    message: "Loose at last, in {move_count.with_noun("move", "moves")}! Press p to replay it, or Enter to go on.",
+    move_count: solved.trail.moves.size,
+    message: wording.finish(solved, par),
     message_style: Style { color: :green, bold: true },
     keys: solved_keys,
   }

@@ -58,7 +58,8 @@ test "each level fits in 80 by 24, and can be solved from the keyboard" {
     player.make(move)
   }
 
-  expect player.press("").contains("Loose at last, in {solution.size} moves!")
+  expect player.press("")
+    .contains("Loose at last, in {solution.size} moves (par {player.state.par}), with no help!")
 }
 
 test "a refused swap marks the ends that interfere, and names them" {
@@ -116,7 +117,8 @@ test "Backspace undoes on a terminal that sends it as Ctrl-H" {
 test "a solved puzzle stays solved until a move is undone" {
   var player = player_of("aa. .aa a.a")
   expect player.press("{up}\t").contains("shrink its kink with Space")
-  expect player.press(" wasd ").contains("Loose at last, in 1 move!")
+  expect player.press(" wasd ")
+    .contains("Loose at last, in 1 move (par {player.state.par}), with no help!")
   expect player.press("u").contains("Push row 1")
 }
 
@@ -412,7 +414,9 @@ test "g starts from the player's grid, and shows the moves that the hints then g
   expect has_score(player.press(escape), 1, 0) and player.state.game.tangle() == rolled
   expect player.state.game.selected == Line { axis: :row, at: 4 }
   expect player.press("h").contains(" {count} moves to go.")
-  _ = player.press("h".repeat(2 * count - 1))
+  expect message(player.press("h".repeat(2 * count - 1))).starts_with(
+    "Loose at last, in {count + 1} moves (par {player.state.par}), after watching the solution!"
+  )
   expect player.state.game.trail.moves[1..] == watched.trail.moves
 }
 
@@ -458,4 +462,57 @@ test "the sidebar is whole and names every key, in 24 rows or more" {
   ] {
     expect shown.contains("│ {key.pad_end(10)}")
   }
+}
+
+const solution_of_24 = "{down}s{down} {down} {down} "
+
+test "a finish with no help says so, and neither h nor g changes that afterward" {
+  var player = player_of_24()
+  par = player.state.par
+  shown = player.press(solution_of_24)
+  expect message(shown)
+    == "Loose at last, in 4 moves (par {par}), with no help! Press p to replay it, or Enter to go on."
+  expect player.press("h") == shown
+  expect player.press("g").contains("Move 1 of {par}:")
+  expect player.state.mode is :replaying(watched)
+    and watched.tangle() == player.state.puzzle.tangle()
+  expect player.press(escape) == shown
+  expect player.press("u ") == shown
+}
+
+test "hints take par, whether h makes their moves or the keys that they name do" {
+  var by_h = player_of_24(), by_hand = player_of_24()
+  par = by_h.state.par
+  for _ in 0..par {
+    key = message(by_hand.press("h")).cut('(').1?.cut(')').0 else panic("it names no key")
+    expect by_hand.press(if key == "Space" { " " } else { key }) == by_h.press("hh")
+  }
+
+  expect message(by_h.press(""))
+    .starts_with("Loose at last, in {par} moves (par {par}), with {par} hints!")
+  expect by_h.press("p").contains("Move 1 of {par}:")
+  expect by_h.state.mode is :replaying(watched) and watched.trail == by_hand.state.game.trail
+}
+
+test "help lasts through an undo, until the player starts over" {
+  (before, help) = each(
+    ("g{escape}r", "with no help"),
+    ("hr", "with no help"),
+    ("h", "with 1 hint"),
+    ("hhu", "with 1 hint"),
+    ("hhuh", "with 2 hints"),
+    ("wg{escape}u", "after watching the solution"),
+    ("g{escape}h", "after watching the solution"),
+  )
+  var player = player_of_24()
+  _ = player.press(before)
+  while player.state.game.selected != Line { axis: :row, at: 0 } { _ = player.press(down) }
+  expect message(player.press(solution_of_24)).contains("(par {player.state.par}), {help}! Press p")
+}
+
+test "the longest finish is whole in 60 columns" {
+  var player = Player { ..player_of_24(), session: ui.Session.new((60, 24)) }
+  _ = player.press("g" + escape)
+  expect message(player.press(solution_of_24))
+    .ends_with("solution! Press p to replay it, or Enter to go on.")
 }

@@ -129,6 +129,19 @@ pub fn prompt(playing: Game) -> Text {
   "Push {line_name(line)} with {keys}{kink}.{goal}"
 }
 
+pub fn finish(solved: Game, par: Size) -> Text {
+  count = solved.trail.moves.size.with_noun("move", "moves")
+  "Loose at last, in {count} (par {par}), {help_had(solved)}! Press p to replay it, or Enter to go on."
+}
+
+fn help_had(solved: Game) -> Text {
+  claim (result == "with no help") == (solved.hint_count == 0 and not solved.has_watched)
+
+  if solved.has_watched { return "after watching the solution" }
+  if solved.hint_count == 0 { return "with no help" }
+  "with {solved.hint_count.with_noun("hint", "hints")}"
+}
+
 // Announces the next move of a replay.
 pub fn caption(shown: Replay) -> Text {
   move = shown.next_move() else return "That's the end. Space plays it again, and Esc goes back."
