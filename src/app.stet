@@ -1,8 +1,10 @@
 // The program's state: which puzzle is on the table, and how far the player has got with it.
 import ./game { Game }
+import ./grid { Grid }
 import ./guide { Guide }
 import ./replay { Replay }
 import ./snarl { Level, Puzzle }
+import ./solver
 
 // Something that the player asked for, which gives up the moves that they've made.
 pub type Request = restart | deal(Level) | quit
@@ -14,6 +16,8 @@ pub type App {
   pub readonly number: u32,
   pub readonly puzzle: Puzzle,
   pub readonly par: Size,
+  // What the guide knew at the deal.
+  pub readonly first_guide: Frozen<Guide>,
   // It grows as the player asks for help, and it's frozen so that each key needn't copy it.
   pub readonly guide: Frozen<Guide>,
   pub game: Game,
@@ -21,6 +25,7 @@ pub type App {
   pub readonly has_quit: Bool = false,
 }
   // Par is the number of moves that the hints take from the deal, whatever they've learned since.
+  claim @first_guide.moves_to_go(@puzzle.tangle()) == @par
   claim @guide.moves_to_go(@puzzle.tangle()) == @par
   claim @par <= @puzzle.solution.moves.size
 
@@ -31,9 +36,17 @@ pub fn App.new(level: Level, number: u32) -> App {
     and result.puzzle == snarl.deal(level, number)
 
   puzzle = snarl.deal(level, number)
-  opening = Guide.new(puzzle)
-  par = opening.moves_to_go(puzzle.tangle()) else panic("a new guide knows the deal")
-  App { level, number, puzzle, par, guide: Frozen.of(opening), game: Game.new(puzzle.tangle()) }
+  first_guide = Frozen.of(Guide.new(puzzle))
+  par = first_guide.moves_to_go(puzzle.tangle()) else panic("a new guide knows the deal")
+  App {
+    level,
+    number,
+    puzzle,
+    par,
+    first_guide,
+    guide: first_guide,
+    game: Game.new(puzzle.tangle()),
+  }
 }
 
 // The last level is followed by more of the same.
@@ -44,6 +57,7 @@ pub fn App.take_hint(edit self) {
   proved require not @game.is_solved()
   claim game.follows_hint(old @game, @guide.hint((old @game).tangle()), @game)
   claim guide.extends((old @guide).value, @guide.value) and @mode == old @mode
+  claim @has_looked_from((old @game).tangle())
 
   @explore()
   @game.take_hint(@guide.hint(@game.tangle()))
@@ -55,7 +69,7 @@ pub fn App.watch_solution(edit self) {
   spec played = old @game
   spec start = if played.is_solved() { (old @puzzle).tangle() } else { played.tangle() }
   claim @game.trail == played.trail and @game.selected == played.selected
-  claim guide.extends((old @guide).value, @guide.value)
+  claim guide.extends((old @guide).value, @guide.value) and @has_looked_from(start)
   claim if @guide.moves_to_go(start) is none {
     @mode == old @mode and game.shows_hint(played, :undo, @game) and @game.hint_stage is :counted
   } else {
@@ -77,12 +91,17 @@ pub fn App.watch_solution(edit self) {
 // Looks for a way on from the player's grid, unless one is known.
 fn App.explore(edit self) {
   claim guide.extends((old @guide).value, @guide.value)
-  claim @game == old @game and @mode == old @mode
+  claim @game == old @game and @mode == old @mode and @has_looked_from(@game.tangle())
 
   if @guide.moves_to_go(@game.tangle()) is not none { return }
   var wider = copy @guide.value
   wider.explore(@game.tangle())
   @guide = Frozen.of(wider)
+}
+
+// Whether a way is known from that grid, or else the search finds none.
+spec fn App.has_looked_from(self, tangle: Grid) -> Bool {
+  @guide.moves_to_go(tangle) is not none or solver.solve(tangle) is none
 }
 
 // Asks first if the player is partway through the puzzle, since these keys are near the others.
@@ -109,7 +128,7 @@ pub fn App.grant(edit self, request: Request) {
       @game = Game.new(@puzzle.tangle())
 
       // The hints mustn't depend on where the player went before.
-      @guide = Frozen.of(Guide.new(@puzzle))
+      @guide = @first_guide
     }
     :deal(level) => self = @with_new_puzzle(level)
     :quit => @has_quit = true
@@ -139,7 +158,7 @@ pub spec fn follows_grant(before: App, request: Request, next: App) -> Bool {
   is_fresh = next.game.trail.positions == [next.puzzle.tangle()]
     and next.game.hint_count == 0
     and not next.game.has_watched
-    and next.guide.value == Guide.new(next.puzzle)
+    and next.guide == next.first_guide
     and next.mode is :playing
   match request {
     :restart => is_fresh

@@ -64,6 +64,7 @@ pub fn Guide.hint(self, tangle: Grid) -> Hint {
 // Looks for a way from that grid, unless one is known.
 pub fn Guide.explore(edit self, tangle: Grid) {
   claim extends(old self, self)
+  claim @moves_to_go(tangle) is not none or solver.solve(tangle) is none
 
   if @moves_to_go(tangle) is none and solver.solve(tangle) is some(route) { @learn(route) }
 }
@@ -78,13 +79,19 @@ pub spec fn extends(before: Guide, next: Guide) -> Bool {
 // Works back from the finish, so that each new step leads to a grid that has its count.
 fn Guide.learn(edit self, route: Trail) {
   proved require loops.is_untangled(route.end())
-  claim extends(old self, self)
+  claim extends(old self, self) and @moves_to_go(route.start()) is not none
   claim if (old self).steps.is_empty() {
     @moves_to_go(route.start()) is some(count) and count <= route.moves.size
   }
 
   var to_go: Size = 0
   for at in reverse 0..route.moves.size {
+    invariant extends(old self, self) and @moves_to_go(route.positions[at]) == to_go
+    invariant if (old self).steps.is_empty() {
+      to_go <= route.moves.size - at
+        and every _, step in @steps { step.to_go <= route.moves.size - at }
+    }
+
     if @moves_to_go(route.positions[at]) is some(known) {
       to_go = known
     } else {
@@ -104,6 +111,7 @@ pub fn Guide.route_from(self, start: Grid) -> Trail? {
   if @moves_to_go(start) is none { return none }
   var route = Trail.new(start)
   while @step_from(route.end()) is some(step) {
+    invariant @leads_along(start, route)
     decreases @moves_to_go(route.end()) else 0
 
     route.play(step.move) catch _ { panic("a step isn't allowed") }
@@ -122,5 +130,18 @@ pub spec fn Guide.is_route(self, start: Grid, route: Trail) -> Bool {
       @step_from(route.positions[at]) is some(step)
         and step.move == move
         and step.to_go == route.moves.size - at
+    }
+}
+
+// The same, for a trail that may have further to go.
+spec fn Guide.leads_along(self, start: Grid, route: Trail) -> Bool {
+  route.start() == start
+    and @moves_to_go(route.end()) is some(left)
+    and @moves_to_go(start) is some(total)
+    and total == route.moves.size + left
+    and every at, move in route.moves {
+      @step_from(route.positions[at]) is some(step)
+        and step.move == move
+        and step.to_go == total - at
     }
 }

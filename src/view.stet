@@ -99,11 +99,10 @@ fn show_game(edit state: App) {
 
   // `p` shows the player's own moves, once they've finished. Only `g` gives the solution away.
   claim before Replay.new(recorded) {
-    if ui.is_pressed(:char('p')) returned true {
-      (old state.game).is_solved() and recorded == old state.game.trail
-    } else {
-      App.watch_solution called
-    }
+    ui.is_pressed(:char('g')) returned true
+      or (ui.is_pressed(:char('p')) returned true
+        and (old state.game).is_solved()
+        and recorded == old state.game.trail)
   }
 
   // Help is given only when it's asked for.
