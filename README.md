@@ -33,7 +33,8 @@ Each row and each column holds one run of yarn, and the vertical run is on top a
 | Tab | Select the next kink |
 | `u` or Backspace, `r` | Undo, start over |
 | `p`, Enter | Once it's solved: replay your moves, go on to the next level |
-| `g` | Watch a solution, which is the snarling run backward |
+| `h` | Get a hint: the next move, and how many are left. Press it again at once to make that move |
+| `g` | Watch the moves that the hints would give, from your grid, or from the deal once it's solved |
 | `n`, `1` to `8` | Deal another puzzle, change level |
 | `?`, `q` | Show the rules, quit |
 
@@ -43,6 +44,14 @@ Esc goes back.
 
 A run of one step slides past any run whose ends aren't level with its own. So make one, slide it
 until it forms a kink, and shrink that.
+
+**Par** is the number of moves that the hints take from the deal. It isn't always the least
+possible. The finish gives your moves, the par and the help that you've had since the deal or since
+starting over.
+
+Hints come from a search of limited size. If it finds no way on, the hint is to undo. That didn't
+happen once in 480,000 grids, spread evenly over the levels: 96,000 deals, and four grids from each
+that were up to 300 random moves on. The slowest of those searches took 23 ms.
 
 ## What's proved
 **The grid and the moves**
@@ -75,7 +84,7 @@ until it forms a kink, and shrink that.
   corner of the selected run. The search for a kink finds one whenever there is one.
 - Undo restores the grid, the selection and the moves from just before the last move. None of these
   actions can panic.
-- `p` replays only the player's own finished game, and only `g` the solution. A replay starts at its
+- `p` replays only the player's own finished game, and only `g` a solution. A replay starts at its
   record's first grid, and each step goes forward or back by one recorded move. Nothing pressed in a
   replay or on the rules page changes the game.
 - A request to start over, leave or quit asks first just when there are moves and the puzzle isn't
@@ -83,6 +92,22 @@ until it forms a kink, and shrink that.
 - The screen is handed the replay's grid, or else the player's own with its move count, the refused
   swap's ends to mark, and "Loose at last" exactly when it's finished. The proofs stop there, before
   the drawing.
+
+**Hints and par**
+- A hinted move is allowed, and leads to a grid with exactly one move fewer to go. Following the
+  hints finishes the puzzle in just the moves promised. Each answer of the search is checked before
+  it's used, and that the search finds one is only tested.
+- A hint is to undo only where no way is known and the search finds none. The deal always has a way.
+- A grid keeps its hinted move and its count until the player starts over, which brings back the
+  hints of a new deal.
+- Par is the count of the deal's hint, and is never more than the snarling run backward.
+- `g` replays just the hints' moves, from the player's grid or, once that's finished, from the deal.
+  It leaves the grid, the selection and the moves alone. Showing a hint leaves the grid and the moves
+  alone, and following one makes just that move. That only a second `h` in a row follows it is only
+  tested.
+- Showing a hint counts once until the grid changes, and watching on an unfinished puzzle is
+  recorded. No move, selection or undo changes either record, and starting over or a new puzzle clears
+  both. The finish's words for the help are "with no help" exactly when both are clear.
 
 ## What's only tested
 - That no move knots, unknots or links loops. The moves above are the standard ones on a grid
@@ -92,7 +117,9 @@ until it forms a kink, and shrink that.
   selects. The tests play every level beside a plain model of the program, and compare the state and
   the screen after each key.
 - The drawing, with the vertical run on top, and the count of crossings, both against a plain model.
-- That a puzzle starts with a crossing.
+- That a puzzle starts with a crossing, and that numbers 0 to 19 deal the grids that they always have.
+- That those numbers' pars total 4,000 at most over the eight levels (it's 2,825), and that a deal, a
+  hint and `g` each take under a second on the last level.
 - The messages, the rules page, the colors, the options, and that the terminal is put back.
 
 Outside the moves and the finish test, indexes and arithmetic that the compiler can't prove safe are
@@ -104,6 +131,7 @@ checked at run time.
 | runs, grid, loops, moves | The rules |
 | yarn_is_safe | Claims about the harm that a move must never do |
 | trail, snarl | A record of moves, and the making of puzzles |
+| solver, guide | The search for a way to finish, and the hints that are kept from it |
 | game, replay, app | The state of play, with nothing about the screen |
 | board, screen, wording, view, main | The drawing, the messages and the keys |
 | model, model_player, play (tests) | Plain models of the rules and the program, and games played beside them |
