@@ -62,6 +62,7 @@
   on the last level deals another of that level.
 - Below 72 columns the sidebar is hidden, and the puzzle's number and the count of hints with it.
   The top line has the moves and the par. A message is cut off after two rows.
+- Below 26 rows the sidebar has no dividing lines, so that it can name every key.
 - If the grid doesn't fit at the size that it was dealt, a message takes its place, even once it has
   shrunk. The keys still work.
 - The rules wrap to the terminal's width. If they're then too tall, Page Up and Page Down scroll them.
