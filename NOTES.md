@@ -1,10 +1,8 @@
 # Notes
 
 ## Open questions about the spec
-- **Is it help when `g` only says to undo?** We say yes, and count it as a hint. No solution was
-  shown, so the finish doesn't say that one was watched.
-- **Is it help to watch `g` on a finished puzzle, and then undo and finish again?** We say no, since
-  the ticket only counts `g` on an unfinished one.
+- **What does the finish say after tips and no other help?** We say "with tips but no hints". The
+  ticket says that a tip costs no hint, but a tip is still help, so rule 10 forbids "with no help".
 
 ## Rules that must always hold
 1. Every row and every column holds exactly two corners.
@@ -20,6 +18,8 @@
    of moves promised. No hinted move is refused.
 9. Asking for a hint or watching a solution never changes my grid or my moves.
 10. I'm told "with no help" exactly when I've had none since the deal or since starting over.
+11. A tip never changes my grid or my moves.
+12. A tip names the very line that a hint on that grid then moves.
 
 ## Other rules that a player would notice
 - A kink is a corner where two runs meet that are each one step long, unless they're two sides of a
@@ -44,20 +44,28 @@
   to go. It does nothing on a finished puzzle, in a replay, on the rules page or in a question.
 - A second `h` makes that move, or that undo, only if no other key came between, even one that does
   nothing. The hint stays on the screen for as long as a refusal would.
+- `t` selects the line that the hint would move, and names only that: "Tip: try row 2." Where the
+  hint is to undo, it says "Tip: undo (u)." and selects nothing. It does nothing where `h` does nothing.
+- A tip takes the place of a refusal or a hint, and stays for as long as a hint would. A second `t`
+  shows it again, and an `h` straight after a `t` only shows the hint.
 - A grid keeps the hint that it was given until the player starts over, however they come back to
   it. So the hinted move counts down even if it's made from the other line of the swap or the kink.
+  A tip settles a grid's hint just as `h` does.
 - A hint is to undo only if no way forward is found. It has no count and selects nothing, and it
-  gives way if a later hint leads through that grid.
+  gives way if a later hint or tip leads through that grid.
 - The same keys on the same puzzle give the same hints, after starting over too.
 - Par is the number of moves that the hints take from the deal, and never more than the snarling run
   backward. The pars of numbers 0 to 19 of all eight levels total 4,000 at most.
-- A number always deals the same grid. A deal, a hint or `g` takes under a second.
+- A number always deals the same grid. A deal, a tip, a hint or `g` takes under a second.
 - `g` shows the moves that the hints would give, from the player's grid, or from the deal once the
-  puzzle is finished. Where the hint is to undo, it says that instead. It leaves the selection alone.
+  puzzle is finished. Where the hint is to undo, it says that instead, which counts as a hint and not
+  as watching. It leaves the selection alone.
 - A hint is counted once until the grid changes, by a move or an undo. Undo takes back no help, and
-  starting over or a new puzzle clears it.
+  starting over or a new puzzle clears it. A tip isn't counted as a hint, and doesn't change whether
+  the next hint is.
 - The finish gives the moves, the par and the hints, or "after watching the solution" if `g` was
-  watched while the puzzle was unfinished.
+  watched while the puzzle was unfinished. Watching on a finished one isn't help, even if the player
+  then undoes and finishes again. Tips are mentioned only if they were the only help.
 - Each new puzzle has the next number that doesn't give the same tangle again, in any colors. Enter
   on the last level deals another of that level.
 - Below 72 columns the sidebar is hidden, and the puzzle's number and the count of hints with it.
