@@ -63,6 +63,17 @@ pub fn App.take_hint(edit self) {
   @game.take_hint(@guide.hint(@game.tangle()))
 }
 
+// Says which line the hint would move. The guide keeps that hint, so a later one agrees with it.
+pub fn App.take_tip(edit self) {
+  proved require not @game.is_solved()
+  claim game.shows_tip(old @game, @guide.hint((old @game).tangle()), @game)
+  claim keeps_its_hints(old self, self) and @mode == old @mode
+  claim @has_looked_from((old @game).tangle())
+
+  @explore()
+  @game.show_tip(@guide.hint(@game.tangle()))
+}
+
 // Replays the moves that the hints would give: from the player's grid, or from the deal once that's
 // finished. If the hint is to undo, it's shown instead.
 pub fn App.watch_solution(edit self) {
@@ -78,6 +89,7 @@ pub fn App.watch_solution(edit self) {
       and shown.done == 0
       and @game.hint_count == played.hint_count
       and @game.has_watched == (played.has_watched or not played.is_solved())
+      and @game.has_had_tip == played.has_had_tip
   }
 
   @explore()
@@ -165,6 +177,7 @@ pub spec fn follows_grant(before: App, request: Request, next: App) -> Bool {
   is_fresh = next.game.trail.positions == [next.puzzle.tangle()]
     and next.game.hint_count == 0
     and not next.game.has_watched
+    and not next.game.has_had_tip
     and next.guide == next.first_guide
     and next.mode is :playing
   match request {

@@ -5,8 +5,17 @@ import ./loops
 import ./moves { Action, Move, Refusal }
 import ./trail { Trail }
 
-// Why the last key did nothing, or the hint that it asked for.
-pub type Notice = refused(Refusal) | pushed_lengthwise | no_kinks | nothing_to_undo | hint(Hint)
+// Why the last key did nothing, or the help that it asked for.
+pub type Notice =
+  | refused(Refusal)
+  | pushed_lengthwise
+  | no_kinks
+  | nothing_to_undo
+  | hint(Hint)
+  | tip(Tip)
+
+// As much of a hint as says where to look.
+pub type Tip = try_line(Line) | undo
 
 // What has come of hints since the grid last changed.
 pub type HintStage =
@@ -22,6 +31,8 @@ pub type Game {
   pub readonly hint_stage: HintStage = :unasked,
   // Whether a solution was shown while the puzzle was unfinished.
   pub readonly has_watched: Bool = false,
+  // A tip costs no hint, but it's still help.
+  pub readonly has_had_tip: Bool = false,
 }
   claim @selected.at < @trail.end().size()
   // No hint is on the screen, or about to be followed, without having been counted.
@@ -31,6 +42,7 @@ pub type Game {
 pub fn Game.new(take start: Grid) -> Game {
   claim result.trail.positions == [start] and result.notice is none
   claim result.hint_count == 0 and result.hint_stage is :unasked and not result.has_watched
+  claim not result.has_had_tip
 
   Game { trail: Trail.new(start) }
 }
@@ -191,6 +203,23 @@ pub fn Game.show_hint(edit self, hint: Hint) {
   @hint_stage = :counted
 }
 
+// Shows which line the hint would move, and no more of it.
+pub fn Game.show_tip(edit self, hint: Hint) {
+  proved require fits(hint, @tangle())
+  claim shows_tip(old self, hint, self)
+
+  match hint {
+    :take_step(step) => {
+      @selected = step.move.line
+      @notice = :tip(:try_line(step.move.line))
+    }
+    :undo => @notice = :tip(:undo)
+  }
+
+  @has_had_tip = true
+  @pass_up_hint()
+}
+
 // After this, asking for the hint only shows it again.
 pub fn Game.pass_up_hint(edit self) {
   claim @hint_stage is not :offered and self == Game { ..old self, hint_stage: @hint_stage }
@@ -233,10 +262,30 @@ pub spec fn shows_hint(before: Game, hint: Hint, next: Game) -> Bool {
     and next.selected == (if hint is :take_step(step) { step.move.line } else { before.selected })
     and next.hint_count == before.hint_count + if before.hint_stage is :unasked { 1 } else { 0 }
     and next.has_watched == before.has_watched
+    and next.has_had_tip == before.has_had_tip
+}
+
+// A tip leaves the grid, the moves and the count of hints alone. The next hint costs what it would
+// have, and is only shown.
+pub spec fn shows_tip(before: Game, hint: Hint, next: Game) -> Bool {
+  says_where = match hint {
+    :take_step(step) =>
+      next.notice == :tip(:try_line(step.move.line)) and next.selected == step.move.line
+    :undo => next.notice == :tip(:undo) and next.selected == before.selected
+  }
+
+  says_where
+    and next.trail == before.trail
+    and next.hint_count == before.hint_count
+    and next.hint_stage == (if before.hint_stage is :unasked { :unasked } else { :counted })
+    and next.has_watched == before.has_watched
+    and next.has_had_tip
 }
 
 spec fn has_same_help(before: Game, next: Game) -> Bool {
-  next.hint_count == before.hint_count and next.has_watched == before.has_watched
+  next.hint_count == before.hint_count
+    and next.has_watched == before.has_watched
+    and next.has_had_tip == before.has_had_tip
 }
 
 // Whether `next` is the game after the player has tried that action on the selected line. If it's

@@ -108,6 +108,7 @@ fn show_game(edit state: App) {
   // Help is given only when it's asked for.
   claim before App.watch_solution(_) { ui.is_pressed(:char('g')) returned true }
   claim before App.take_hint(_) { ui.is_pressed(:char('h')) returned true }
+  claim before App.take_tip(_) { ui.is_pressed(:char('t')) returned true }
 
   claim after ui.is_pressed(key, _, _) returned true {
     if key == :char('p') { Replay.new called }
@@ -196,7 +197,7 @@ fn playing_scene(playing: Game) -> Scene {
 
   if playing.notice is some(notice) {
     scene.message = wording.notice(notice, playing)
-    scene.message_style = if notice is :hint(_) {
+    scene.message_style = if notice is :hint(_) | :tip(_) {
       Style { bold: true }
     } else {
       Style { color: :red }
@@ -252,6 +253,7 @@ fn handle_hints(edit state: App) {
     false
   })
 
+  if ui.is_pressed(:char('t')) { state.take_tip() }
   if ui.is_pressed(:char('h')) { state.take_hint() }
 }
 

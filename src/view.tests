@@ -503,6 +503,12 @@ test "help lasts through an undo, until the player starts over" {
     ("hhuh", "with 2 hints"),
     ("wg{escape}u", "after watching the solution"),
     ("g{escape}h", "after watching the solution"),
+    ("t", "with tips but no hints"),
+    ("tsu", "with tips but no hints"),
+    ("tr", "with no help"),
+    ("?t{escape}", "with no help"),
+    ("th", "with 1 hint"),
+    ("tg{escape}", "after watching the solution"),
   )
   var player = player_of_24()
   _ = player.press(before)
@@ -515,4 +521,74 @@ test "the longest finish is whole in 60 columns" {
   _ = player.press("g" + escape)
   expect message(player.press(solution_of_24))
     .ends_with("solution! Press p to replay it, or Enter to go on.")
+}
+
+fn row_numbered(number: Int) -> Line { Line { axis: :row, at: number - 1 } }
+
+test "a tip clears a refusal and selects a line, and a second t changes nothing" {
+  var player = player_of_24()
+  expect player.press("s").contains("Snagged at C1 and B2")
+  shown = player.press("t")
+  expect message(shown) == "Tip: try row 2." and shown.count("X") == 0 and has_score(shown, 0, 0)
+  expect player.state.game.selected == row_numbered(2)
+  expect player.state.game.tangle() == player.state.puzzle.tangle()
+  tipped = copy player.state
+  expect player.press("t") == shown and player.state == tipped
+}
+
+test "each grid has its own tip, which goes with an undo" {
+  var player = player_of_24()
+  shown = player.press("tst")
+  expect message(shown) == "Tip: try row 4." and has_score(shown, 1, 0)
+  expect player.state.game.selected == row_numbered(4)
+  expect not player.press("u").contains("Tip:")
+  expect player.state.game.tangle() == player.state.puzzle.tangle()
+  expect player.state.game.selected == row_numbered(2)
+}
+
+test "an h straight after a tip only shows the hint, which counts as it would have" {
+  var player = player_of_24()
+  shown = player.press("th")
+  expect message(shown) == "Hint: swap row 2 with row 3 (s). 4 moves to go."
+  expect has_score(shown, 0, 1)
+  expect message(player.press("t")) == "Tip: try row 2."
+  expect player.press("h") == shown
+  expect has_score(player.press("h"), 1, 1)
+}
+
+test "tips add nothing to the hints at the finish, and then t does nothing" {
+  var player = player_of_24()
+  _ = player.press("hh")
+  for number in [4, 3, 1] {
+    expect message(player.press("t")) == "Tip: try row {number}."
+    _ = player.press(" ")
+  }
+
+  shown = player.press("")
+  expect message(shown).starts_with("Loose at last, in 4 moves (par 4), with 1 hint!")
+  finished = copy player.state
+  expect player.press("t") == shown and player.state == finished
+}
+
+test "t does nothing on the rules page" {
+  var player = player_of_24()
+  expect not player.press("?t" + escape).contains("Tip:")
+  expect player.state.game.selected == row_numbered(1) and player.state == player_of_24().state
+}
+
+test "a tip can name a column, with or without the sidebar" {
+  session = ui.Session.new((each(80, 60), 24))
+  var player = Player { state: App.new(:dropped_stitch, 3), session }
+  expect message(player.press("t")) == "Tip: try column A."
+  expect player.state.game.selected == Line { axis: :column, at: 0 }
+}
+
+test "where the hint is to undo, so is the tip, and neither a second t nor an h then undoes" {
+  var player = player_of("a.a. .b.b a.a. .b.b")
+  shown = player.press("wt")
+  expect message(shown) == "Tip: undo (u)." and has_score(shown, 1, 0)
+  expect player.state.game.selected == row_numbered(4)
+  expect player.press("t") == shown
+  hinted = player.press("h")
+  expect message(hinted) == "Hint: undo (u)." and has_score(hinted, 1, 1)
 }

@@ -80,6 +80,8 @@ pub fn notice(shown: Notice, playing: Game) -> Text {
     :no_kinks => "There are no kinks yet. Push lines until two short runs meet at a corner."
     :nothing_to_undo => "There's nothing to undo."
     :hint(given) => "Hint: {advice(given, playing.tangle().size())}"
+    :tip(:try_line(line)) => "Tip: try {line_name(line)}."
+    :tip(:undo) => "Tip: undo (u)."
   }
 }
 
@@ -135,11 +137,12 @@ pub fn finish(solved: Game, par: Size) -> Text {
 }
 
 fn help_had(solved: Game) -> Text {
-  claim (result == "with no help") == (solved.hint_count == 0 and not solved.has_watched)
+  claim (result == "with no help")
+    == (solved.hint_count == 0 and not solved.has_watched and not solved.has_had_tip)
 
   if solved.has_watched { return "after watching the solution" }
-  if solved.hint_count == 0 { return "with no help" }
-  "with {solved.hint_count.with_noun("hint", "hints")}"
+  if solved.hint_count > 0 { return "with {solved.hint_count.with_noun("hint", "hints")}" }
+  if solved.has_had_tip { "with tips but no hints" } else { "with no help" }
 }
 
 // Announces the next move of a replay.
