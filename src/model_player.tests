@@ -21,7 +21,7 @@ pub data Showing { start: Cells, moves: List<Move>, done: Size = 0, is_running: 
 pub type Page = board | rules | question(Char) | replay(Showing)
 
 // The moves that are left, or none for a hint to undo.
-pub data Advice { moves: List<Move>? }
+pub data Advice { moves: List<Move>?, is_tip: Bool = false }
 
 pub data ModelPlayer {
   level: Level,
@@ -42,6 +42,7 @@ pub data ModelPlayer {
   has_hint_for_grid: Bool = false,
   has_just_asked: Bool = false,
   has_watched: Bool = false,
+  has_had_tip: Bool = false,
   has_quit: Bool = false,
 }
 
@@ -159,6 +160,7 @@ fn ModelPlayer.on_unsolved_board(edit self, input: Input) {
     :key(' ') =>
       @play(:shrink, Line { axis: @selected.axis.across, at: model.ends(@cells, @selected).0 })
     :key('\t') => @select_kink()
+    :key('t') => @show_tip()
     :key('h') => if @has_just_asked {
       @follow_hint()
     } else {
@@ -184,6 +186,12 @@ fn ModelPlayer.show_hint(edit self) {
   @select(if way is some(left) { left[0].line } else { @selected })
   if not @has_hint_for_grid { @hints += 1 }
   (@advice, @has_hint_for_grid) = (Advice { moves: way }, true)
+}
+
+fn ModelPlayer.show_tip(edit self) {
+  way = @way_on()
+  @select(if way is some(left) { left[0].line } else { @selected })
+  (@advice, @has_had_tip) = (Advice { moves: way, is_tip: true }, true)
 }
 
 // Presses the key that the hint names.

@@ -4,7 +4,7 @@ import extra/term_ui as ui
 import extra/tui { Frame }
 import ./app { App }
 import ./board { Marks }
-import ./grid { Axis, Direction }
+import ./grid { Axis, Direction, Line }
 import ./model
 import ./model_player { Advice, Cells, Input, ModelPlayer, Page, Showing }
 import ./moves { Move }
@@ -81,9 +81,12 @@ fn expect_game(shown: Str, expected: ModelPlayer) {
   if is_solved { expect shown.contains(finish_in_words(expected)) }
   expect shown.contains(" Push {expected.selected.axis.name} ")
     == not (is_solved or expected.is_told_off or expected.advice is not none)
-  expect shown.contains("Hint:") == (expected.advice is not none)
+  expect shown.contains("Hint:") == (expected.advice?.is_tip == false)
+  expect shown.contains("Tip:") == (expected.advice?.is_tip == true)
   if expected.advice is some(advice) {
-    expect shown.contains(hint_in_words(advice, expected.cells.size))
+    expect shown.contains(
+      if advice.is_tip { tip_in_words(advice) } else { hint_in_words(advice, expected.cells.size) }
+    )
   }
 
   expect shown.contains("Snagged at") == not expected.marked.is_empty()
@@ -111,6 +114,7 @@ fn expect_replay(shown: Str, expected: ModelPlayer, showing: Showing) {
 fn finish_in_words(expected: ModelPlayer) -> Text {
   help = match (expected.has_watched, expected.hints) {
     (true, _) => "after watching the solution"
+    (false, 0) if expected.has_had_tip => "with tips but no hints"
     (false, 0) => "with no help"
     (false, 1) => "with 1 hint"
     (false, count) => "with {count} hints"
@@ -126,13 +130,17 @@ fn hint_in_words(advice: Advice, size: Size) -> Text {
   "Hint: {in_words(left[0], size)} ({key}). {left.size} {noun} to go."
 }
 
-fn in_words(move: Move, size: Size) -> Text {
-  names = List.filled_by(size, at => if move.line.axis is :row {
-    "row {at + 1}"
-  } else {
-    "column {Char(u8('A' + at))}"
-  })
+fn tip_in_words(advice: Advice) -> Text {
+  left = advice.moves else return "Tip: undo (u)."
+  "Tip: try {line_in_words(left[0].line)}."
+}
 
+fn line_in_words(line: Line) -> Text {
+  if line.axis is :row { "row {line.at + 1}" } else { "column {Char(u8('A' + line.at))}" }
+}
+
+fn in_words(move: Move, size: Size) -> Text {
+  names = List.filled_by(size, at => line_in_words(Line { ..move.line, at }))
   at = move.line.at
   :push(direction) = move.action else return "shrink the kink in {names[at]}"
   other = names.get(if direction is :back { at - 1 } else { at + 1 })
@@ -194,13 +202,13 @@ const shift_arrows: List<Input> =
 
 // These include some that do nothing anywhere.
 const all_inputs: List<Input> =
-  arrows + shift_arrows + keys("wasd \tu\x7f\x08rghnpy?q\r\x1b0123456789xWH") + [Input.wait]
+  arrows + shift_arrows + keys("wasd \tu\x7f\x08rgthnpy?q\r\x1b0123456789xWH") + [Input.wait]
 
 // Mostly picks something that suits the page, or a walk would seldom get far or get back.
 fn random_input(expected: ModelPlayer, edit rng: Rng) -> Input {
   likely = match expected.page {
     :board if expected.is_solved() => keys("ppppuu\r")
-    :board => arrows + arrows + shift_arrows + keys("wasdwasd  \t\tuughhhhhh")
+    :board => arrows + arrows + shift_arrows + keys("wasdwasd  \t\tuugtthhhhhh")
     :replay(_) => arrows + keys("  \x1b") + [Input.wait, :wait, :wait]
     :question(_) => keys("ynn\x1b")
     :rules => keys("\x1b\r? q")
@@ -261,7 +269,7 @@ test "hints lead to the finish from wherever random keys have led" (
 ) {
   set_time_limit(120s)
   var pair = Pair.new(level, number), rng = random.new(seed)
-  strays = arrows + shift_arrows + keys("wasd \tuhh")
+  strays = arrows + shift_arrows + keys("wasd \tuthh")
   for _ in 0..40 { pair.send(rng.choice(strays) else panic("no inputs")) }
   if pair.expected.is_solved() { return }
 
@@ -270,6 +278,32 @@ test "hints lead to the finish from wherever random keys have led" (
   total = pair.expected.kept.size + promised
   for _ in 1..2 * promised { pair.send(:key('h')) }
   expect pair.expected.is_solved() and pair.expected.kept.size == total
+}
+
+test "a hint moves the line that its grid's tip named, even after tips on other grids" (
+  level: Level,
+  number: u32,
+  seed: u32,
+) {
+  set_time_limit(120s)
+  var pair = Pair.new(level, number), rng = random.new(seed)
+  var tipped = List<Line>()  // one for each grid on the way
+  strays = arrows + shift_arrows
+  for _ in 0..30 {
+    if pair.expected.is_solved() { break }
+    if tipped.size == pair.expected.kept.size {
+      pair.send(:key('t'))
+      tipped.push(pair.state.game.selected)
+    }
+
+    pair.send(rng.choice(strays) else panic("no inputs"))
+  }
+
+  for count, line in reverse tipped {
+    while pair.expected.kept.size > count { pair.send(:key('u')) }
+    for input in keys("hh") { pair.send(input) }
+    expect pair.state.game.trail.moves[count].line == line
+  }
 }
 
 test "every key does what the model does, on every page" {
@@ -286,6 +320,11 @@ test "every key does what the model does, on every page" {
     (false, "wh?"),
     (false, "whg"),
     (false, "whr"),
+    (false, "t"),
+    (false, "wht"),
+    (false, "wt?"),
+    (false, "wtg"),
+    (false, "wtr"),
     (false, "wg"),
     (false, "wg "),
     (false, "wr"),
