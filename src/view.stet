@@ -26,7 +26,7 @@ const playing_keys: List<(Text, Text)> = [
   ("Tab", "next kink"),
   ("u", "undo"),
   ("r", "start over"),
-  ("h", "hint"),
+  ("t h", "tip, hint"),
   ("g", "show solution"),
   ("n", "new puzzle"),
   ("1 to {Level.all.size}", "change level"),

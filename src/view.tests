@@ -458,7 +458,7 @@ test "the sidebar is whole and names every key, in 24 rows or more" {
   shown = player.press("")
   expect not shown.contains("…")
   for key in [
-    "↑ ↓", "← →", "w a s d", "Space", "Tab", "u", "r", "h", "g", "n", "1 to 8", "?", "q",
+    "↑ ↓", "← →", "w a s d", "Space", "Tab", "u", "r", "t h", "g", "n", "1 to 8", "?", "q",
   ] {
     expect shown.contains("│ {key.pad_end(10)}")
   }
@@ -591,4 +591,14 @@ test "where the hint is to undo, so is the tip, and neither a second t nor an h 
   expect player.press("t") == shown
   hinted = player.press("h")
   expect message(hinted) == "Hint: undo (u)." and has_score(hinted, 1, 1)
+}
+
+test "on the last level, a tip is given, and the sidebar and the whole rules page name t" {
+  var player = Player { state: App.new(:gordian_skein, 14) }
+  shown = player.press("t")
+  expect message(shown) == "Tip: try row 1."
+  expect shown.contains("│ t h       tip, hint") and shown.contains("│ q         quit")
+  rules = player.press("?")
+  expect rules.contains("GOAL") and rules.contains("t gives a tip") and rules.contains("the deal.")
+  expect player.press("\x1b[6~") == rules  // Page Down has nothing to scroll.
 }

@@ -54,10 +54,10 @@ pub const rules: List<Rule> = [
   },
   Rule {
     name: "KEYS",
-    text: "h gives a hint, and h again makes its move. u undoes, r starts over, g shows a "
-      + "solution, n deals a new puzzle, 1-8 change the level and q quits. When it's solved, p "
-      + "replays it and Enter goes on. In a replay, Space pauses, ← and → step, and Esc goes back. "
-      + "Par is the number of moves that the hints take from the deal.",
+    text: "t gives a tip: which line to try. h gives a hint, and h again makes its move. u undoes, "
+      + "r starts over, g shows a solution, n deals a new puzzle, 1-8 change the level and q "
+      + "quits. When it's solved, p replays it and Enter goes on. In a replay, Space pauses, ← and "
+      + "→ step, and Esc goes back. Par is the number of moves that the hints take from the deal.",
   },
 ]
 
