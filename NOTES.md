@@ -3,6 +3,9 @@
 ## Open questions about the spec
 - **What does the finish say after tips and no other help?** We say "with tips but no hints". The
   ticket says that a tip costs no hint, but a tip is still help, so rule 10 forbids "with no help".
+- **Does rule 12 reach past starting over?** We say no. Starting over clears all help, and brings
+  back a new deal's hints so that the same keys give the same ones. A grid that's off the deal's own
+  route may then get a hint for another line than its tip named before.
 
 ## Rules that must always hold
 1. Every row and every column holds exactly two corners.

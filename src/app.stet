@@ -74,6 +74,19 @@ pub fn App.take_tip(edit self) {
   @game.show_tip(@guide.hint(@game.tangle()))
 }
 
+// A tip names the very line that a hint on that grid then moves, wherever the player has been
+// between the two. Starting over forgets the hints, and so the tips as well.
+pub proof fn hints_move_the_tipped_line(before: Game, tipped: App, later: Game, moved: App) {
+  require not before.is_solved(), later.tangle() == before.tangle()
+  require game.shows_tip(before, tipped.guide.hint(before.tangle()), tipped.game)
+  require keeps_its_hints(tipped, moved), later.hint_stage is :offered
+  require game.follows_hint(later, moved.guide.hint(later.tangle()), moved.game)
+  claim if tipped.game.notice is some(:tip(:try_line(line))) {
+    moved.game.trail.moves.size == later.trail.moves.size + 1
+      and moved.game.trail.moves.last()?.line == line
+  }
+}
+
 // Replays the moves that the hints would give: from the player's grid, or from the deal once that's
 // finished. If the hint is to undo, it's shown instead.
 pub fn App.watch_solution(edit self) {
