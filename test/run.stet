@@ -24,8 +24,8 @@ fn expect_within_a_second(terminal: net.Conn, edit screen: tui.Pane, keys: Str, 
 // Each of these selects a line and tries to push it.
 const pushes: List<Text> = ["\x1b[Aw", "\x1b[Bw", "\x1b[Bs", "\x1b[Ca", "\x1b[Cd", "\x1b[Dd"]
 
-fn stray(terminal: net.Conn, edit screen: tui.Pane) {
-  var rng = random.new(1)
+fn stray(terminal: net.Conn, edit screen: tui.Pane, seed: u32) {
+  var rng = random.new(seed)
   for _ in 0..20 {
     for _ in 0..30 { terminal.add(pushes[rng.below(pushes.size)].bytes) }
 
@@ -75,7 +75,12 @@ fn main() {
   wait_for(terminal, edit screen, "That's the end")
   terminal.add("\x1b".bytes)
   wait_for(terminal, edit screen, "Push row 1")
-  stray(terminal, edit screen)
+  stray(terminal, edit screen, 1)
+  expect_within_a_second(terminal, edit screen, "t", "Tip: try ")
+  wait_for(terminal, edit screen, "Hints     0")
+
+  // The tip has found a way from here, so move on, or `g` would have nothing to search for.
+  stray(terminal, edit screen, 2)
   expect_within_a_second(terminal, edit screen, "g", "Move 1 of")
   terminal.add("\x1b".bytes)
   wait_for(terminal, edit screen, "select a row")
