@@ -33,6 +33,7 @@ Each row and each column holds one run of yarn, and the vertical run is on top a
 | Tab | Select the next kink |
 | `u` or Backspace, `r` | Undo, start over |
 | `p`, Enter | Once it's solved: replay your moves, go on to the next level |
+| `t` | Get a tip: which line to try, and no more. It costs no hint |
 | `h` | Get a hint: the next move, and how many are left. Press it again at once to make that move |
 | `g` | Watch the moves that the hints would give, from your grid, or from the deal once it's solved |
 | `n`, `1` to `8` | Deal another puzzle, change level |
@@ -47,7 +48,8 @@ until it forms a kink, and shrink that.
 
 **Par** is the number of moves that the hints take from the deal. It isn't always the least
 possible. The finish gives your moves, the par and the help that you've had since the deal or since
-starting over.
+starting over. Tips add nothing to the hints, but they're help: if they were all that you had, it
+says "with tips but no hints".
 
 Hints come from a search of limited size. If it finds no way on, the hint is to undo. That didn't
 happen once in 480,000 grids, spread evenly over the levels: 96,000 deals, and four grids from each
@@ -93,7 +95,7 @@ that were up to 300 random moves on. The slowest of those searches took 23 ms.
   swap's ends to mark, and "Loose at last" exactly when it's finished. The proofs stop there, before
   the drawing.
 
-**Hints and par**
+**Hints, tips and par**
 - A hinted move is allowed, and leads to a grid with exactly one move fewer to go. Following the
   hints finishes the puzzle in just the moves promised. Each answer of the search is checked before
   it's used, and that the search finds one is only tested.
@@ -105,9 +107,14 @@ that were up to 300 random moves on. The slowest of those searches took 23 ms.
   It leaves the grid, the selection and the moves alone. Showing a hint leaves the grid and the moves
   alone, and following one makes just that move. That only a second `h` in a row follows it is only
   tested.
-- Showing a hint counts once until the grid changes, and watching on an unfinished puzzle is
-  recorded. No move, selection or undo changes either record, and starting over or a new puzzle clears
-  both. The finish's words for the help are "with no help" exactly when both are clear.
+- A tip leaves the grid, the moves and the count of hints alone. The next hint costs what it would
+  have, and is only shown.
+- A tip selects the line that the hint would move, and a hint on that grid moves that very line until
+  the player starts over. Where the hint is to undo, so is the tip, and the selection stays. That the
+  tip's words name its line is only tested.
+- Showing a hint counts once until the grid changes. A tip is recorded, and so is watching on an
+  unfinished puzzle. No move, selection or undo changes those records, and starting over or a new
+  puzzle clears them. The finish's words for the help are "with no help" exactly when all are clear.
 
 ## What's only tested
 - That no move knots, unknots or links loops. The moves above are the standard ones on a grid
@@ -119,7 +126,7 @@ that were up to 300 random moves on. The slowest of those searches took 23 ms.
 - The drawing, with the vertical run on top, and the count of crossings, both against a plain model.
 - That a puzzle starts with a crossing, and that numbers 0 to 19 deal the grids that they always have.
 - That those numbers' pars total 4,000 at most over the eight levels (it's 2,825), and that a deal, a
-  hint and `g` each take under a second on the last level.
+  tip, a hint and `g` each take under a second on the last level.
 - The messages, the rules page, the colors, the options, and that the terminal is put back.
 
 Outside the moves and the finish test, indexes and arithmetic that the compiler can't prove safe are
