@@ -56,6 +56,11 @@ happen once in 480,000 grids, spread evenly over the levels: 96,000 deals, and f
 that were up to 300 random moves on. The slowest of those searches took 23 ms.
 
 ## What's proved
+The proofs are about the game's actions, such as a push, an undo or a tip. Unless a rule below says
+otherwise, two things are only tested: that each key does its own action and nothing more, and what
+the screen then draws and says. That includes the words of a hint or a tip, and the moves, par and
+help that the finish reports.
+
 **The grid and the moves**
 - Every row and column of every grid holds exactly two corners, and the two runs at a corner have
   one color.
@@ -76,7 +81,7 @@ that were up to 300 random moves on. The slowest of those searches took 23 ms.
   allowed moves, that finishes it at the last move and no sooner, with its level's number of loops.
 - Past level 1, removing runs of one step until none is left doesn't make the loops plain. A new
   puzzle never has the shape of the one that it replaces. Both are checked on every deal, which tries
-  again until they hold. Making each snarl ends, but that some try passes is only tested.
+  another snarl until they hold. That it always finds one is only tested.
 - A new game is the puzzle that its level and number stand for.
 
 **Playing**
@@ -89,32 +94,34 @@ that were up to 300 random moves on. The slowest of those searches took 23 ms.
 - `p` replays only the player's own finished game, and only `g` a solution. A replay starts at its
   record's first grid, and each step goes forward or back by one recorded move. Nothing pressed in a
   replay or on the rules page changes the game.
-- A request to start over, leave or quit asks first just when there are moves and the puzzle isn't
-  finished. The dialog carries it out on `y`, and only then. No key starts a game another way.
-- The screen is handed the replay's grid, or else the player's own with its move count, the refused
-  swap's ends to mark, and "Loose at last" exactly when it's finished. The proofs stop there, before
-  the drawing.
+- Starting over, leaving or quitting asks first exactly when there are moves and the puzzle isn't
+  finished, and then goes ahead only on `y`. No key starts a game another way. Ctrl-C is outside this
+  rule, and quits without asking.
+- The screen is handed the right grid and move count, which are the replay's or else the player's,
+  and a refused swap's ends to mark. Outside a replay, its message begins "Loose at last" exactly when
+  the puzzle is finished.
 
 **Hints, tips and par**
 - A hinted move is allowed, and leads to a grid with exactly one move fewer to go. Following the
   hints finishes the puzzle in just the moves promised. Each answer of the search is checked before
   it's used, and that the search finds one is only tested.
-- A hint is to undo only where no way is known and the search finds none. The deal always has a way.
+- A hint says to undo only where no way is known and the search finds none, and never at the deal.
 - A grid keeps its hinted move and its count until the player starts over, which brings back the
   hints of a new deal.
-- Par is the count of the deal's hint, and is never more than the snarling run backward.
-- `g` replays just the hints' moves, from the player's grid or, once that's finished, from the deal.
-  It leaves the grid, the selection and the moves alone. Showing a hint leaves the grid and the moves
-  alone, and following one makes just that move. That only a second `h` in a row follows it is only
-  tested.
+- Par is the number of moves that the hints take from the deal. It's never more than it would take to
+  undo the snarl the way that it was made.
+- Watching the solution shows just the hints' moves, from the player's grid or, once that's finished,
+  from the deal. It leaves the grid, the selection and the moves alone.
+- Showing a hint leaves the grid and the moves alone, and following one makes just that move. That it
+  takes two `h`s in a row to follow one is only tested.
 - A tip leaves the grid, the moves and the count of hints alone. The next hint costs what it would
-  have, and is only shown.
+  have, and is shown before its move is made.
 - A tip selects the line that the hint would move, and a hint on that grid moves that very line until
-  the player starts over. Where the hint is to undo, so is the tip, and the selection stays. That the
-  tip's words name its line is only tested.
-- Showing a hint counts once until the grid changes. A tip is recorded, and so is watching on an
-  unfinished puzzle. No move, selection or undo changes those records, and starting over or a new
-  puzzle clears them. The finish's words for the help are "with no help" exactly when all are clear.
+  the player starts over. Where the hint is to undo, so is the tip, and the selection stays.
+- A hint is counted once, however often it's shown before the grid changes.
+- The game remembers each kind of help: a hint, a tip, or watching the solution before the finish. No
+  move, selection or undo erases that, and starting over or a new puzzle does. That the finish then
+  says "with no help" only when there was none is only tested.
 
 ## What's only tested
 - That no move knots, unknots or links loops. The moves above are the standard ones on a grid
