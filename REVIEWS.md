@@ -1,5 +1,38 @@
 # Reviews
 
+## 2027-01-07, second review, at 09fb5dd
+No new bug was found. The code hasn't changed since the review below, and its bug is still there.
+
+### More gaps, for the owner to decide
+NOTES.md allows each of these.
+- **Level 1 soon repeats itself.** Numbers 0 to 99,999 deal only 66 different grids, all of par 4.
+  `n` avoids just the puzzle that it replaces, so on level 1, no. 4, pressing `n` twice deals the
+  same grid again as no. 6. That happens 6% of the time, and 93% of runs of ten puzzles have a
+  repeat. On level 2 it's 0.4% and 12%.
+- **In a narrow terminal, the keys are hard to find.** At 60 by 24 there's no sidebar, and the rules
+  page stops after the first line of KEYS. ↓ doesn't scroll it. Page Down does, but neither the
+  screen nor README.md says so.
+- **A player can copy the solution and be told "with no help".** On level 1, no. 24, press `g`, Esc
+  and `r`, which doesn't ask, since no move was made. Then ↓, `s`, and Tab and Space three times give
+  "Loose at last, in 4 moves (par 4), with no help!"
+
+### What was tried
+- Every puzzle that the program can start with at random: numbers 0 to 99,999 of all eight levels.
+  Each has three crossings or more, the pars run from 4 to 51, and the slowest deal took 86 ms.
+- The search behind the hints, on grids taken in order and not at random: all 1,279 that can be
+  reached from numbers 0 to 2,999 of level 1, the 200,000 nearest to those numbers on each of levels
+  2 and 3, and a million arrangements of two to four plain loops. It always found a way.
+- 2,000 tips in one game of level 8, with stray pushes between them. A tip then takes about 35 ms,
+  and the program has 111 MB.
+- The replay's timing, after a pause, a second `g`, other keys, a resize, and stopping the process
+  for five seconds. It keeps its beat and skips no move. Also stepping past its end, and playing it
+  again.
+- 1,242 pairs of a level and a terminal size, on both sides of each point where the spacing or the
+  sidebar changes. The grid has all its corners, or else the message asks for a larger terminal.
+- 33 keys and replies as other terminals send them (rxvt, kitty, the Linux console, the keypad,
+  function keys). None made a stray move or changed the level. Twelve other keys in a question left
+  it open and the game alone. A refusal's ends still show with NO_COLOR, and as vt100 or dumb.
+
 ## 2027-01-07, at 50ad68e
 One small bug, in a message. No wrong move, lost work, panic or slow key was found.
 
