@@ -1,11 +1,7 @@
 # Notes
 
 ## Open questions about the spec
-- **What does the finish say after tips and no other help?** We say "with tips but no hints". The
-  ticket says that a tip costs no hint, but a tip is still help, so rule 10 forbids "with no help".
-- **Does rule 12 reach past starting over?** We say no. Starting over clears all help, and brings
-  back a new deal's hints so that the same keys give the same ones. A grid that's off the deal's own
-  route may then get a hint for another line than its tip named before.
+None.
 
 ## Rules that must always hold
 1. Every row and every column holds exactly two corners.
@@ -22,7 +18,7 @@
 9. Asking for a hint or watching a solution never changes my grid or my moves.
 10. I'm told "with no help" exactly when I've had none since the deal or since starting over.
 11. A tip never changes my grid or my moves.
-12. A tip names the very line that a hint on that grid then moves.
+12. A tip names the very line that a hint on that grid then moves, until I start over.
 
 ## Other rules that a player would notice
 - A kink is a corner where two runs meet that are each one step long, unless they're two sides of a
@@ -64,8 +60,8 @@
   puzzle is finished. Where the hint is to undo, it says that instead, which counts as a hint and not
   as watching. It leaves the selection alone.
 - A hint is counted once until the grid changes, by a move or an undo. Undo takes back no help, and
-  starting over or a new puzzle clears it. A tip isn't counted as a hint, and doesn't change whether
-  the next hint is.
+  starting over or a new puzzle clears it all, even a solution that was watched. A tip isn't counted
+  as a hint, and doesn't change whether the next hint is.
 - The finish gives the moves, the par and the hints, or "after watching the solution" if `g` was
   watched while the puzzle was unfinished. Watching on a finished one isn't help, even if the player
   then undoes and finishes again. Tips are mentioned only if they were the only help.
