@@ -92,7 +92,7 @@ test "a key that does nothing says why" {
 test "a refusal names the kind of snag, and Tab says when there's no kink" {
   var player = player_of("a.a. .b.b a.a. .b.b")
   expect player.press("s").contains("each run has just one end inside")
-  expect player.press("\t").contains("no kinks yet")
+  expect message(player.press("\t")) == no_kinks_left
   player = player_of("aa. a.a .aa")
   expect player.press("s").contains("their ends are level")
 }
@@ -601,4 +601,29 @@ test "on the last level, a tip is given, and the sidebar and the whole rules pag
   rules = player.press("?")
   expect rules.contains("GOAL") and rules.contains("t gives a tip") and rules.contains("the deal.")
   expect player.press("\x1b[6~") == rules  // Page Down has nothing to scroll.
+}
+
+const no_kinks_yet = "There are no kinks yet. Push lines until two short runs meet at a corner."
+const no_kinks_left = "No kinks are left. Push the loops apart until each is outside the others."
+
+test "with one rectangle inside another, Tab says to part them, and an undo brings a kink back" {
+  var player = Player { state: App.new(:cats_cradle, 5) }
+  _ = player.press("h".repeat(28))
+  selected = player.state.game.selected
+  shown = player.press("\t")
+  expect message(shown) == no_kinks_left and has_score(shown, 14, 14)
+  expect player.state.game.selected == selected
+  expect message(player.press("u\t")) == "Push row 4 with w or s, or shrink its kink with Space."
+}
+
+test "Tab says the same of rectangles that cross" {
+  var player = Player { state: App.new(:two_ply, 0) }
+  shown = player.press("h".repeat(16) + "\t")
+  expect message(shown) == no_kinks_left and shown.contains("Crossings 2 ")
+}
+
+test "while a loop has a corner to spare, Tab says to make a kink" {
+  (level, number) = each((Level.cats_cradle, 5), (:stray_twist, 24))
+  var player = Player { state: App.new(level, u32(number)) }
+  expect message(player.press("\t")) == no_kinks_yet
 }
