@@ -38,6 +38,8 @@ pub type Game {
   // No hint is on the screen, or about to be followed, without having been counted.
   claim @hint_stage is :unasked or @hint_count > 0
   claim if @notice is some(:hint(_)) { @hint_stage is not :unasked }
+  // The player is told to make a kink only while some loop has more than four corners.
+  claim if @notice is some(:no_kinks) { not loops.loops_are_plain(@trail.end()) }
 
 pub fn Game.new(take start: Grid) -> Game {
   claim result.trail.positions == [start] and result.notice is none

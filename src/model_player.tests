@@ -33,6 +33,7 @@ pub data ModelPlayer {
   cells: Cells,
   selected: Line = Line { axis: :row, at: 0 },
   is_told_off: Bool = false,
+  has_found_no_kink: Bool = false,
   marked: List<Cell> = [],
   page: Page = :board,
   // Each grid on the way to a finish that has been worked out, and the moves from there.
@@ -231,10 +232,12 @@ fn without_colors(cells: Cells) -> List<List<Bool>> {
 
 fn ModelPlayer.select(edit self, line: Line) {
   (@selected, @is_told_off, @marked, @advice) = (line, false, [], none)
+  @has_found_no_kink = false
 }
 
 fn ModelPlayer.tell_off(edit self, take marked: List<Cell> = []) {
   (@is_told_off, @marked, @advice) = (true, marked, none)
+  @has_found_no_kink = false
 }
 
 fn ModelPlayer.neighbor(self, direction: Direction) -> Line {
@@ -257,6 +260,7 @@ fn ModelPlayer.select_kink(edit self) {
   }
 
   @tell_off()
+  @has_found_no_kink = true
 }
 
 fn ModelPlayer.push(edit self, axis: Axis, direction: Direction) {

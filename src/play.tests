@@ -89,6 +89,11 @@ fn expect_game(shown: Str, expected: ModelPlayer) {
     )
   }
 
+  // A row has two corners, so a grid of rectangles has just two rows for each loop.
+  has_only_rectangles = expected.cells.size == 2 * expected.level.loops
+  expect shown.contains("no kinks yet") == (expected.has_found_no_kink and not has_only_rectangles)
+  expect shown.contains("No kinks are left") == (expected.has_found_no_kink and has_only_rectangles)
+
   expect shown.contains("Snagged at") == not expected.marked.is_empty()
   for cell in expected.marked {
     name = "{Char(u8('A' + cell.column))}{cell.row + 1}"
@@ -278,6 +283,15 @@ test "hints lead to the finish from wherever random keys have led" (
   total = pair.expected.kept.size + promised
   for _ in 1..2 * promised { pair.send(:key('h')) }
   expect pair.expected.is_solved() and pair.expected.kept.size == total
+}
+
+// Random keys seldom get as far as plain loops.
+test "Tab's advice suits each grid on the way to the finish" (level: Level, number: u32) {
+  set_time_limit(120s)
+  var pair = Pair.new(level, number)
+  while not pair.expected.is_solved() {
+    for input in keys("\thh") { pair.send(input) }
+  }
 }
 
 test "a hint moves the line that its grid's tip named, even after tips on other grids" (
