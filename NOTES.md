@@ -19,6 +19,7 @@ None.
 10. I'm told "with no help" exactly when I've had none since the deal or since starting over.
 11. A tip never changes my grid or my moves.
 12. A tip names the very line that a hint on that grid then moves, until I start over.
+13. Tab tells me to make a kink only while some loop has more than four corners.
 
 ## Other rules that a player would notice
 - A kink is a corner where two runs meet that are each one step long, unless they're two sides of a
@@ -32,7 +33,8 @@ None.
   selection goes with a pushed line, and returns with an undo.
 - After a shrink, the selection is on the run that the kink's legs have become.
 - Tab selects the next row down that's part of a kink, going around. From a column, it starts at the
-  top.
+  top. If there's no kink, the selection stays, and it says to make one or, once every loop is a
+  rectangle, to push the loops apart.
 - Esc, Enter, Space, `?` and `q` each close the rules. `n` or Esc says no to a question, and `y` yes.
   Saying no returns to the board, even from a replay.
 - A solved puzzle takes no more moves until one is undone.

@@ -89,6 +89,8 @@ help that the finish reports.
   the message changes. A finished puzzle takes neither.
 - Selecting a line changes neither the grid nor the moves. It goes to the next line, or around a
   corner of the selected run. The search for a kink finds one whenever there is one.
+- If it finds none, the advice is to make one while some loop has more than four corners, and
+  otherwise that none are left. The words for each are only tested.
 - Undo restores the grid, the selection and the moves from just before the last move. None of these
   actions can panic.
 - `p` replays only the player's own finished game, and only `g` a solution. A replay starts at its

@@ -9,7 +9,8 @@ import ./trail { Trail }
 pub type Notice =
   | refused(Refusal)
   | pushed_lengthwise
-  | no_kinks
+  | no_kinks_yet
+  | no_kinks_left
   | nothing_to_undo
   | hint(Hint)
   | tip(Tip)
@@ -38,8 +39,10 @@ pub type Game {
   // No hint is on the screen, or about to be followed, without having been counted.
   claim @hint_stage is :unasked or @hint_count > 0
   claim if @notice is some(:hint(_)) { @hint_stage is not :unasked }
-  // The player is told to make a kink only while some loop has more than four corners.
-  claim if @notice is some(:no_kinks) { not loops.loops_are_plain(@trail.end()) }
+  // The player is told to make a kink only while some loop has more than four corners, and that
+  // none are left only while no loop has.
+  claim if @notice is some(:no_kinks_yet) { not loops.loops_are_plain(@trail.end()) }
+  claim if @notice is some(:no_kinks_left) { loops.loops_are_plain(@trail.end()) }
 
 pub fn Game.new(take start: Grid) -> Game {
   claim result.trail.positions == [start] and result.notice is none
@@ -92,7 +95,11 @@ pub fn Game.select(edit self, axis: Axis, direction: Direction) {
 pub fn Game.select_next_kink(edit self) {
   claim never panics
   claim self == Game { ..old self, selected: @selected, notice: @notice }
-  claim if @notice is none { @tangle().has_kink(@selected) } else { @selected == old @selected }
+  claim if @notice is none {
+    @tangle().has_kink(@selected)
+  } else {
+    @selected == old @selected and @notice is some(:no_kinks_yet | :no_kinks_left)
+  }
 
   // The player is never told that there's no kink when there is one.
   claim every line: Line {
@@ -111,7 +118,8 @@ pub fn Game.select_next_kink(edit self) {
       grid.every_kink_has_a_row(@tangle(), at)
     }
 
-    @notice = :no_kinks
+    proof loops.untangled_means_plain_and_separate(@tangle())
+    @notice = if loops.has_only_rectangles(@tangle()) { :no_kinks_left } else { :no_kinks_yet }
     return
   }
 

@@ -57,5 +57,5 @@ test "each kink can be selected in turn, and shrunk" {
   game.shrink()
   expect game.is_solved() and game.selected == column(0)
   game.select_next_kink()
-  expect game.notice == :no_kinks
+  expect game.notice == :no_kinks_left
 }

@@ -34,8 +34,13 @@ pub fn crossing_count(tangle: Grid) -> Int {
 pub fn is_untangled(tangle: Grid) -> Bool {
   claim never panics
 
-  tangle.rows.all(run => is_side_of_rectangle(tangle, run))
+  has_only_rectangles(tangle)
     and tangle.rows.all(a => tangle.rows.all(b => a.has_span_of(b) or are_apart(tangle, a, b)))
+}
+
+// They may cross, or lie inside each other.
+pub fn has_only_rectangles(tangle: Grid) -> Bool {
+  tangle.rows.all(run => is_side_of_rectangle(tangle, run))
 }
 
 fn is_side_of_rectangle(tangle: Grid, run: Run) -> Bool {
@@ -88,6 +93,7 @@ spec fn share_a_cell(a: Rectangle, b: Rectangle) -> Bool {
 // The puzzle is finished when the loops are plain and separate, and at no other time.
 pub proof fn untangled_means_plain_and_separate(tangle: Grid) {
   claim is_untangled(tangle) == (loops_are_plain(tangle) and loops_are_separate(tangle))
+  claim has_only_rectangles(tangle) == loops_are_plain(tangle)
 
   prove every row, run in tangle.rows {
     is_side_of_rectangle(tangle, run) == is_plain_loop(tangle, box_from(tangle, row))

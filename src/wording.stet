@@ -77,7 +77,8 @@ pub fn notice(shown: Notice, playing: Game) -> Text {
       :row => "A row moves up or down, with w or s. To select a column, press ← or →."
       :column => "A column moves sideways, with a or d. To select a row, press ↑ or ↓."
     }
-    :no_kinks => "There are no kinks yet. Push lines until two short runs meet at a corner."
+    :no_kinks_yet => "There are no kinks yet. Push lines until two short runs meet at a corner."
+    :no_kinks_left => "No kinks are left. Push the loops apart until each is outside the others."
     :nothing_to_undo => "There's nothing to undo."
     :hint(given) => "Hint: {advice(given, playing.tangle().size())}"
     :tip(:try_line(line)) => "Tip: try {line_name(line)}."
