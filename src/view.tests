@@ -210,6 +210,22 @@ test "a new puzzle isn't the old one over again, even in other colors" {
   expect player.press(key).replace("no. {player.state.number}", "") != before
 }
 
+test "n passes over the tangles of the last nine puzzles, and no others" {
+  (first, expected) = each(
+    (4, [5, 7, 8, 9, 10, 12, 13, 16, 19, 27]),
+    (5, [6, 7, 8, 9, 10, 12, 13, 16, 19, 24]),  // No. 24 has the tangle of no. 5.
+  )
+  var player = Player { state: App.new(:stray_twist, u32(first)) }
+  for number in expected { expect player.press("n").contains("Level 1, no. {number} ") }
+}
+
+test "a puzzle is remembered through another level and starting over, but not by a new program" {
+  var player = Player { state: App.new(:stray_twist, 4) }
+  expect player.press("2" + "r".repeat(9)).contains("Level 2, no. 5 ")
+  expect player.press("1").contains("Level 1, no. 7 ")
+  expect App.new(:stray_twist, 6).game.tangle() == App.new(:stray_twist, 4).game.tangle()
+}
+
 test "a stray key can't throw away a puzzle that's under way" {
   var player = new_player(:stray_twist)
   key = each("r", "n", "2", "q")
