@@ -15,6 +15,8 @@ pub type Input =
 
 pub type Cells = List<List<u8>>
 
+pub type Shape = List<List<Bool>>
+
 pub data Showing { start: Cells, moves: List<Move>, done: Size = 0, is_running: Bool = true }
 
 // A question is about the key that raised it.
@@ -29,6 +31,8 @@ pub data ModelPlayer {
   start: Cells,
   solution: List<Move>,
   par_moves: List<Move>,
+  // Every puzzle since the program started, this one included.
+  dealt: List<Shape>,
   kept: List<Move> = [],
   cells: Cells,
   selected: Line = Line { axis: :row, at: 0 },
@@ -57,7 +61,8 @@ pub fn ModelPlayer.new(level: Level, number: u32) -> ModelPlayer {
     solution
   }
 
-  var player = ModelPlayer { level, number, start, solution, par_moves, cells: start }
+  dealt: List<Shape> = [without_colors(start)]
+  var player = ModelPlayer { level, number, start, solution, par_moves, dealt, cells: start }
   player.remember(start, par_moves)
   player
 }
@@ -214,7 +219,7 @@ fn ModelPlayer.ask(edit self, key: Char) {
 fn ModelPlayer.carry_out(edit self, key: Char) {
   match key {
     'q' => @has_quit = true
-    'r' => self = ModelPlayer.new(@level, @number)
+    'r' => self = ModelPlayer { ..ModelPlayer.new(@level, @number), dealt: @dealt }
     'n' => @deal(@level)
     '\r' => @deal(Level.all[min(Int(@level) + 1, 7)])
     else => @deal(Level.all[Int(key) - Int('1')])
@@ -222,13 +227,15 @@ fn ModelPlayer.carry_out(edit self, key: Char) {
 }
 
 fn ModelPlayer.deal(edit self, level: Level) {
-  left = without_colors(@start)
-  while without_colors(@start) == left { self = ModelPlayer.new(level, @number +% 1) }
+  earlier = copy @dealt
+  while earlier.last_items(9).has(without_colors(@start)) {
+    self = ModelPlayer.new(level, @number +% 1)
+  }
+
+  @dealt = earlier + [without_colors(@start)]
 }
 
-fn without_colors(cells: Cells) -> List<List<Bool>> {
-  cells.map(row => row.map(mark => mark != '.'))
-}
+pub fn without_colors(cells: Cells) -> Shape { cells.map(row => row.map(mark => mark != '.')) }
 
 fn ModelPlayer.select(edit self, line: Line) {
   (@selected, @is_told_off, @marked, @advice) = (line, false, [], none)

@@ -6,7 +6,7 @@ import ./app { App }
 import ./board { Marks }
 import ./grid { Axis, Direction, Line }
 import ./model
-import ./model_player { Advice, Cells, Input, ModelPlayer, Page, Showing }
+import ./model_player { Advice, Cells, Input, ModelPlayer, Page, Shape, Showing }
 import ./moves { Move }
 import ./samples
 import ./snarl { Level }
@@ -283,6 +283,27 @@ test "hints lead to the finish from wherever random keys have led" (
   total = pair.expected.kept.size + promised
   for _ in 1..2 * promised { pair.send(:key('h')) }
   expect pair.expected.is_solved() and pair.expected.kept.size == total
+}
+
+// Each of these deals one puzzle. They favor level 1, which repeats most.
+const ways_to_deal: List<Text> = ["n", "1", "1", "2", "r1", "wry1", "wnnny", "w1y"]
+
+test "no tangle comes twice in ten puzzles, however they're asked for" (number: u32, seed: u32) {
+  set_time_limit(120s)
+  var pair = Pair.new(:stray_twist, number), rng = random.new(seed)
+  var seen = List<Shape>()
+  for _ in 0..16 {
+    shape = model_player.without_colors(samples.cells_of(pair.state.game.tangle()))
+    expect not seen.last_items(9).has(shape)
+    seen.push(shape)
+
+    if rng.chance(0.1) {
+      while not pair.expected.is_solved() { pair.send(:key('h')) }
+      pair.send(:key('\r'))
+    } else {
+      for input in keys(rng.choice(ways_to_deal) else panic("no inputs")) { pair.send(input) }
+    }
+  }
 }
 
 // Random keys seldom get as far as plain loops.
