@@ -20,6 +20,7 @@ None.
 11. A tip never changes my grid or my moves.
 12. A tip names the very line that a hint on that grid then moves, until I start over.
 13. Tab tells me to make a kink only while some loop has more than four corners.
+14. No tangle comes twice in any ten puzzles that I'm dealt in a row.
 
 ## Other rules that a player would notice
 - A kink is a corner where two runs meet that are each one step long, unless they're two sides of a
@@ -67,8 +68,10 @@ None.
 - The finish gives the moves, the par and the hints, or "after watching the solution" if `g` was
   watched while the puzzle was unfinished. Watching on a finished one isn't help, even if the player
   then undoes and finishes again. Tips are mentioned only if they were the only help.
-- Each new puzzle has the next number that doesn't give the same tangle again, in any colors. Enter
-  on the last level deals another of that level.
+- Each new puzzle has the next number whose tangle, in any colors, isn't that of any of the last nine
+  puzzles dealt, at whatever levels. Those include the one that it replaces and the one that the
+  program started with. Starting over isn't a deal, and nothing is remembered after quitting.
+- Enter on the last level deals another of that level.
 - Below 72 columns the sidebar is hidden, and the puzzle's number and the count of hints with it.
   The top line has the moves and the par. A message is cut off after two rows.
 - Below 26 rows the sidebar has no dividing lines, so that it can name every key.

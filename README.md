@@ -80,8 +80,10 @@ help that the finish reports.
 - Every puzzle that's dealt has its level's size and starts unfinished. It has a solution, made of
   allowed moves, that finishes it at the last move and no sooner, with its level's number of loops.
 - Past level 1, removing runs of one step until none is left doesn't make the loops plain. A new
-  puzzle never has the shape of the one that it replaces. Both are checked on every deal, which tries
-  another snarl until they hold. That it always finds one is only tested.
+  puzzle never has the shape of any of the last nine that were dealt. Both are checked on every deal,
+  which tries another snarl until they hold. That it always finds one is only tested.
+- A new puzzle skips a number only if that gives one of those nine. Each deal is remembered until nine
+  more have come, and starting over isn't one.
 - A new game is the puzzle that its level and number stand for.
 
 **Playing**

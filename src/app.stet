@@ -11,11 +11,16 @@ pub type Request = restart | deal(Level) | quit
 
 pub type Mode = playing | replaying(Replay) | confirming(Request) | reading_rules
 
+// A new puzzle has none of the tangles of this many before it.
+const puzzles_to_remember = 9
+
 pub type App {
   pub readonly level: Level,
   pub readonly number: u32,
   pub readonly puzzle: Puzzle,
   pub readonly par: Size,
+  // The tangles of the latest deals, in order, ending with this one.
+  pub readonly recent: List<Grid>,
   // What the guide knew at the deal.
   pub readonly first_guide: Frozen<Guide>,
   // It grows as the player asks for help, and it's frozen so that each key needn't copy it.
@@ -28,6 +33,7 @@ pub type App {
   claim @first_guide.moves_to_go(@puzzle.tangle()) == @par
   claim @guide.moves_to_go(@puzzle.tangle()) == @par
   claim @par <= @puzzle.solution.moves.size
+  claim @recent.last() == @puzzle.tangle() and @recent.size <= puzzles_to_remember
 
 pub fn App.new(level: Level, number: u32) -> App {
   claim result.game.trail.positions == [result.puzzle.tangle()] and not result.game.is_solved()
@@ -43,6 +49,7 @@ pub fn App.new(level: Level, number: u32) -> App {
     number,
     puzzle,
     par,
+    recent: [puzzle.tangle()],
     first_guide,
     guide: first_guide,
     game: Game.new(puzzle.tangle()),
@@ -128,6 +135,7 @@ fn App.explore(edit self) {
 spec fn keeps_its_hints(before: App, next: App) -> Bool {
   guide.extends(before.guide.value, next.guide.value)
     and next.puzzle == before.puzzle
+    and next.recent == before.recent
     and next.first_guide == before.first_guide
 }
 
@@ -167,22 +175,30 @@ pub fn App.grant(edit self, request: Request) {
   }
 }
 
-// A small grid has few tight snarls, so neighboring numbers often give the same one. After the
-// highest number, the puzzles start again from 0.
+// A small grid has few tight snarls, so nearby numbers often give the same one. After the highest
+// number, the puzzles start again from 0.
 fn App.with_new_puzzle(self, level: Level) -> App {
   var number = @number +% 1
   loop {
-    invariant number == @number +% 1 or @is_repeated_at(level)
+    invariant @has_only_repeats_before(level, number)
 
     next = App.new(level, number)
-    if not next.puzzle.tangle().has_shape_of(@puzzle.tangle()) { return next }
+    if not @is_repeat(next.puzzle.tangle()) {
+      return App { ..next, recent: @recent.last_items(puzzles_to_remember - 1) + next.recent }
+    }
+
     number = number +% 1
   }
 }
 
-// Whether the next number of that level is this puzzle over again.
-spec fn App.is_repeated_at(self, level: Level) -> Bool {
-  snarl.deal(level, @number +% 1).tangle().has_shape_of(@puzzle.tangle())
+fn App.is_repeat(self, tangle: Grid) -> Bool { @recent.any(dealt => tangle.has_shape_of(dealt)) }
+
+// Whether each number between this puzzle's and that one gives a recent tangle at that level.
+spec fn App.has_only_repeats_before(self, level: Level, number: u32) -> Bool {
+  first = @number +% 1
+  every skipped: u32 {
+    if skipped -% first < number -% first { @is_repeat(snarl.deal(level, skipped).tangle()) }
+  }
 }
 
 // Whether `next` is the state once the request has been carried out.
@@ -200,8 +216,9 @@ pub spec fn follows_grant(before: App, request: Request, next: App) -> Bool {
       and not next.has_quit
       and next.level == level
       and next.puzzle == snarl.deal(level, next.number)
-      and (next.number == before.number +% 1 or before.is_repeated_at(level))
-      and not next.puzzle.tangle().has_shape_of(before.puzzle.tangle())
+      and before.has_only_repeats_before(level, next.number)
+      and next.recent == before.recent.last_items(8) + [next.puzzle.tangle()]  // nine in all
+      and every dealt in before.recent { not next.puzzle.tangle().has_shape_of(dealt) }
     :quit => next == App { ..before, mode: :playing, has_quit: true }
   }
 }
