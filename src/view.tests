@@ -323,6 +323,28 @@ test "on a small screen, Page Down reaches the end of the rules" {
   expect shown.contains("back.") and shown.contains("deal.")
 }
 
+// The rows inside the rules' frame, where that's as wide as the screen.
+fn page_rows(shown: Str) -> List<Text> {
+  lines = shown.lines()
+  top = lines.find_where(line => line.contains("How to play")) else panic("the rules aren't open")
+  bottom = lines.find_last_where(line => line.starts_with("╰")) else panic("they have no end")
+  lines[top + 1..bottom].map(line => copy line.replace("│", " ").replace("┃", " ").trim_end())
+}
+
+fn says_how_to_scroll(shown: Str) -> Bool {
+  shown.contains("↑ ↓ scroll") and shown.contains("Esc closes")
+}
+
+test "in 60 by 24, the rules say that the arrows scroll them, which leaves the game alone" {
+  var player = Player { ..player_of_24(), session: ui.Session.new((60, 24)) }
+  opened = player.press("?")
+  expect says_how_to_scroll(opened) and page_rows(opened)[0].starts_with("  GOAL")
+  expect page_rows(player.press(down)).starts_with(page_rows(opened)[1..])
+  expect page_rows(player.press(down.repeat(30))).last()?.ends_with("the deal.") == true
+  expect player.press(up.repeat(31)) == opened
+  expect player.press(escape).contains("Push row 1") and player.state == player_of_24().state
+}
+
 // The puzzle of the ticket's cases. Its rows run A–C, B–D, A–E, C–D and B–E.
 fn player_of_24() -> Player {
   player = Player { state: App.new(:stray_twist, 24) }
