@@ -13,6 +13,8 @@ const down = "\x1b[B"
 const right = "\x1b[C"
 const left = "\x1b[D"
 const escape = "\x1b"
+const page_up = "\x1b[5~"
+const page_down = "\x1b[6~"
 const shift_down = "\x1b[1;2B"
 
 type Player { state: App, session: ui.Session = ui.Session.new((80, 24)) }
@@ -319,7 +321,7 @@ test "at any width, each example of a swap is whole, over its own answer" {
 test "on a small screen, Page Down reaches the end of the rules" {
   var player = Player { state: App.new(:stray_twist, 1), session: ui.Session.new((40, 20)) }
   expect not player.press("?").contains("back.")
-  shown = player.press("\x1b[6~".repeat(3))
+  shown = player.press(page_down.repeat(3))
   expect shown.contains("back.") and shown.contains("deal.")
 }
 
@@ -343,6 +345,36 @@ test "in 60 by 24, the rules say that the arrows scroll them, which leaves the g
   expect page_rows(player.press(down.repeat(30))).last()?.ends_with("the deal.") == true
   expect player.press(up.repeat(31)) == opened
   expect player.press(escape).contains("Push row 1") and player.state == player_of_24().state
+}
+
+// A wider terminal doesn't widen the rules, and a shorter one has no room inside their frame.
+type RulesColumns = Int where 40 <= it <= 80
+type RulesRows = Int where 3 <= it <= 40
+
+test "at any size, all of the rules can be read by the keys that the screen names" (
+  columns: RulesColumns,
+  rows: RulesRows,
+  seed: u32,
+) {
+  set_time_limit(120s)
+  var player = Player { ..player_of_24(), session: ui.Session.new((columns, 100)) }
+  whole = page_rows(player.press("?"))
+  expect whole[0].starts_with("  GOAL") and whole[whole.size - 1].ends_with("deal.")
+
+  player.session.resize((columns, rows))
+  height = min(rows - 2, whole.size)
+  page = max(height - 1, 1)
+  steps: List<(Text, Int)> = [(down, 1), (up, -1), (page_down, page), (page_up, -page)]
+  var rng = random.new(seed), top = 0
+  strays = List.filled_by(10, _ => steps[rng.below(steps.size)])
+
+  // It goes past the top and then past the bottom, before it strays.
+  for (key, distance) in [steps[1]] + List.filled(whole.size - height + 1, steps[0]) + strays {
+    shown = player.press(key)
+    top = (top + distance).clamp(0, whole.size - height)
+    expect page_rows(shown) == whole[top..top + height]
+    if height < whole.size { expect says_how_to_scroll(shown) }
+  }
 }
 
 // The puzzle of the ticket's cases. Its rows run A–C, B–D, A–E, C–D and B–E.
@@ -638,7 +670,7 @@ test "on the last level, a tip is given, and the sidebar and the whole rules pag
   expect shown.contains("│ t h       tip, hint") and shown.contains("│ q         quit")
   rules = player.press("?")
   expect rules.contains("GOAL") and rules.contains("t gives a tip") and rules.contains("the deal.")
-  expect player.press("\x1b[6~") == rules  // Page Down has nothing to scroll.
+  expect player.press(page_down) == rules  // Page Down has nothing to scroll.
 }
 
 const no_kinks_yet = "There are no kinks yet. Push lines until two short runs meet at a corner."
