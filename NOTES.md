@@ -77,4 +77,5 @@ None.
 - Below 26 rows the sidebar has no dividing lines, so that it can name every key.
 - If the grid doesn't fit at the size that it was dealt, a message takes its place, even once it has
   shrunk. The keys still work.
-- The rules wrap to the terminal's width. If they're then too tall, Page Up and Page Down scroll them.
+- The rules wrap to the terminal's width, and scrolling them stops at each end. Their title names
+  Esc, ↑ and ↓ whether or not the page fits, and is whole in 40 columns or more.

@@ -43,6 +43,9 @@ Two neighbors swap only if their spans are separate or one lies strictly inside 
 can't, the ends that interfere are marked with a red X. In a replay, Space pauses, ← and → step, and
 Esc goes back.
 
+If the rules don't fit on the screen, ↑ and ↓ scroll them by a row, and Page Up and Page Down by a
+page. Esc closes them.
+
 A run of one step slides past any run whose ends aren't level with its own. So make one, slide it
 until it forms a kink, and shrink that.
 
@@ -138,7 +141,8 @@ help that the finish reports.
 - That a puzzle starts with a crossing, and that numbers 0 to 19 deal the grids that they always have.
 - That those numbers' pars total 4,000 at most over the eight levels (it's 2,825), and that a deal, a
   tip, a hint and `g` each take under a second on the last level.
-- The messages, the rules page, the colors, the options, and that the terminal is put back.
+- The messages, the rules page and its scrolling, the colors, the options, and that the terminal is
+  put back.
 
 Outside the moves and the finish test, indexes and arithmetic that the compiler can't prove safe are
 checked at run time.

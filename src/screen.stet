@@ -18,8 +18,11 @@ const min_rows_for_separators = 26
 const rules_width = 80
 const picture_gap = 5
 
-// The columns that a dialog's frame and padding take up.
-const dialog_border = 4
+// This is as long as a title can be in 40 columns.
+const rules_title = "How to play (Esc closes, ↑ ↓ scroll)"
+
+// The columns that the rules' frame, padding and scrollbar take up.
+const rules_border = 5
 
 const bold = Style { bold: true }
 const faint = Style { dim: true }
@@ -86,17 +89,25 @@ fn entry(name: Str, style: Style, value: Str) {
 
 // Shows the rules in a dialog, which takes every key that's pressed.
 pub fn draw_rules(handle_keys: fn()) {
-  // The width is measured out here, since a dialog that scrolls squeezes a `with_size` to one row.
+  // The width is measured out here, since scrolling squeezes a `with_size` to one row.
   ui.with_size(height: :fixed(0), (columns, _) => {
     width = min(columns, rules_width)
-    ui.dialog("rules", "How to play (Esc closes this)", width: :fixed(width), gap: 1, () => {
-      for rule in wording.rules {
-        ui.styled_text([Run { text: rule.name, style: bold }, Run { text: " {rule.text}" }])
-        pictures(rule.pictures, width - dialog_border)
-      }
-
+    ui.dialog("rules", rules_title, width: :fixed(width), () => {
+      // A dialog can scroll by itself, but not by a row. This takes Page Up and Page Down.
+      ui.scroll("page", takes_focus: false, height: :fit, () => rules_page(width - rules_border))
+      if ui.is_pressed(:up) { ui.scroll_by("page", -1) }
+      if ui.is_pressed(:down) { ui.scroll_by("page", 1) }
       handle_keys()
     })
+  })
+}
+
+fn rules_page(columns: Int) {
+  ui.column(gap: 1, () => {
+    for rule in wording.rules {
+      ui.styled_text([Run { text: rule.name, style: bold }, Run { text: " {rule.text}" }])
+      pictures(rule.pictures, columns)
+    }
   })
 }
 
