@@ -697,3 +697,58 @@ test "while a loop has a corner to spare, Tab says to make a kink" {
   var player = Player { state: App.new(level, u32(number)) }
   expect message(player.press("\t")) == no_kinks_yet
 }
+
+fn Player.resize(edit self, columns: Int, rows: Int) -> Text {
+  @session.resize((columns, rows))
+  @frame().text()
+}
+
+test "a grid that's out of sight takes no moves and gets no help, until the terminal is larger" {
+  var player = Player { state: App.new(:gordian_skein, 0) }
+  dealt = player.press("")
+  _ = player.resize(60, 16)
+  shown = player.press("w{down}thhg")
+  expect shown.starts_with("Gordian Skein, 0 moves (par 30)") and player.state.mode is :playing
+  expect shown.contains("needs a larger terminal") and shown.contains("Press ? for the rules")
+  expect not shown.contains("row") and not shown.contains("column")
+  expect player.resize(80, 24) == dealt and has_score(dealt, 0, 0)
+  expect has_score(player.press("w"), 1, 0)
+}
+
+test "a grid that's out of sight can't be undone or started over, but it can be left" {
+  var player = Player { state: App.new(:gordian_skein, 0) }
+  _ = player.press("w")
+  _ = player.resize(60, 16)
+  shown = player.press("u\x7f\x08r")
+  expect shown.starts_with("Gordian Skein, 1 move (") and player.state.mode is :playing
+  expect player.press("1").contains("Leave this puzzle?")
+  expect not player.press("y").contains("needs a larger terminal")
+  expect player.state.game == App.new(:stray_twist, 1).game and player.state.number == 1
+  expect player.press("w").starts_with("Stray Twist, 1 move (")
+}
+
+test "a hint, a tip or a refusal goes out of sight with the grid, and comes back with it" {
+  var player = player_of_24()
+  before = player.press(each("wh", "wt", "wa", "w ", "w{down}s"))
+  expect not before.contains("Push row")
+  expect player.resize(80, 7).lines()[5..].all(line => line.is_blank())
+  _ = player.press("h{up}")
+  expect player.resize(80, 24) == before
+}
+
+test "a hint that went out of sight is still followed by the next h that's pressed in sight of it" {
+  var player = player_of_24()
+  _ = player.press("h")
+  _ = player.resize(60, 8)
+  _ = player.press(each("h", "w", "x"))
+  expect has_score(player.resize(80, 24), 0, 1) and has_score(player.press("h"), 1, 1)
+}
+
+test "a key that comes with a resize goes by the new size" {
+  var player = Player { state: App.new(:gordian_skein, 0), session: ui.Session.new((60, 16)) }
+  expect player.press("w").contains("0 moves")
+  player.session.resize((80, 24))
+  expect has_score(player.press("w"), 1, 0)
+  player.session.resize((60, 16))
+  expect player.press("u").contains("1 move (")
+}
