@@ -113,10 +113,22 @@ pub fn cells_after(take cells: Cells, made: [Move]) -> Cells {
   cells
 }
 
-pub fn ModelPlayer.receive(edit self, input: Input) {
-  if input is not :wait | :key('h') { @has_just_asked = false }
+// At its tightest, a grid takes two columns and a row for each line, and room for the labels. The
+// message takes two rows, and the sidebar 28 columns or else the top line a row.
+pub fn ModelPlayer.fits_in(self, terminal: (Int, Int)) -> Bool {
+  (columns, rows) = terminal
+  (across, down) = if columns >= 72 { (columns - 28, rows - 2) } else { (columns, rows - 3) }
+  2 * @level.size + 3 <= across and @level.size + 1 <= down
+}
+
+// `terminal` is its columns and rows.
+pub fn ModelPlayer.receive(edit self, input: Input, terminal: (Int, Int)) {
+  is_in_sight = @fits_in(terminal)
+  if is_in_sight and input is not :wait | :key('h') { @has_just_asked = false }
   match copy @page {
-    :board => @on_board(input)
+    :board => if is_in_sight or input is :key('?' | 'n' | 'q' | '1'..='8' | 'p' | '\r') {
+      @on_board(input)
+    }
     :rules => if input is :key('\x1b' | '\r' | '?' | ' ' | 'q') { @page = :board }
     :question(asked) => match input {
       :key('y') => @carry_out(asked)
@@ -202,8 +214,9 @@ fn ModelPlayer.show_tip(edit self) {
 
 // Presses the key that the hint names.
 fn ModelPlayer.follow_hint(edit self) {
-  left = @way_on() else return @receive(:key('u'))
-  @receive(:key(key_for(left[0])))
+  @has_just_asked = false
+  left = @way_on() else return @undo()
+  @on_board(:key(key_for(left[0])))
 }
 
 pub fn key_for(move: Move) -> Char {

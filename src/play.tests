@@ -12,12 +12,19 @@ import ./samples
 import ./snarl { Level }
 import ./view
 
-type Pair { state: App, session: ui.Session, expected: ModelPlayer }
+const usual_terminal = (80, 24)
+
+type Pair {
+  state: App,
+  session: ui.Session,
+  expected: ModelPlayer,
+  terminal: (Int, Int) = usual_terminal,
+}
 
 fn Pair.new(level: Level, number: u32) -> Pair {
   var pair = Pair {
     state: App.new(level, number),
-    session: ui.Session.new((80, 24)),
+    session: ui.Session.new(usual_terminal),
     expected: ModelPlayer.new(level, number),
   }
 
@@ -40,7 +47,13 @@ fn Pair.send(edit self, input: Input) {
     :wait => @session.advance(700ms)
   }
 
-  @expected.receive(input)
+  @expected.receive(input, @terminal)
+  @compare()
+}
+
+fn Pair.resize(edit self, terminal: (Int, Int)) {
+  @terminal = terminal
+  @session.resize(terminal)
   @compare()
 }
 
@@ -52,7 +65,11 @@ fn Pair.compare(edit self) {
   expect @state.game.trail.moves == @expected.kept and @state.game.selected == @expected.selected
   expect samples.cells_of(@state.game.tangle()) == @expected.cells
   expect @state.level == @expected.level and @state.number == @expected.number
+  expect @state.game.hint_count == @expected.hints
+  expect @state.game.has_watched == @expected.has_watched
+  expect @state.game.has_had_tip == @expected.has_had_tip
   if @expected.has_quit { return }
+  if @terminal != usual_terminal { return expect_at_any_size(shown, @expected, @terminal) }
 
   expect shown.contains("How to play") == (@expected.page is :rules)
   expect shown.contains("will be lost") == (@expected.page is :question(_))
@@ -63,6 +80,25 @@ fn Pair.compare(edit self) {
     :question('q') => expect shown.contains("Quit?")
     :question(_) => expect shown.contains("Leave this puzzle?")
     :rules => {}
+  }
+}
+
+// Whether the grid shows, and whether there's advice. A tiny screen has no room for the words.
+fn expect_at_any_size(shown: Str, expected: ModelPlayer, terminal: (Int, Int)) {
+  (columns, rows) = terminal
+  if columns < 40 or rows < 5 or expected.page is :rules { return }
+  is_in_sight = expected.fits_in(terminal)
+  if expected.page is not :question(_) {
+    expect shown.contains("needs a larger terminal") == not is_in_sight
+  }
+
+  if is_in_sight and expected.page is :question(_) { return }
+  said = shown.lines().get(rows - 2) else ""
+  match expected.page {
+    :replay(_) => expect said.starts_with(" Move ") or said.starts_with(" That's the end")
+    :board if expected.is_solved() => expect said.starts_with(" Loose at last")
+    :board => expect (said.is_blank() or said.starts_with(" Press ? for")) == not is_in_sight
+    else => expect not ["Push", "Hint:", "Tip:", "Snagged"].any(word => shown.contains(word))
   }
 }
 
@@ -235,6 +271,21 @@ test "random keys at any level do what the model does" (level: Level, number: u3
   set_time_limit(120s)
   var pair = Pair.new(level, number)
   pair.wander(seed, 100)
+}
+
+test "so do random keys in a terminal that keeps changing size" (
+  level: Level,
+  number: u32,
+  seed: u32,
+  is_solved: Bool,
+) {
+  set_time_limit(120s)
+  var pair = Pair.new(level, number), rng = random.new(seed)
+  while is_solved and not pair.expected.is_solved() { pair.send(:key('h')) }
+  for _ in 0..12 {
+    pair.resize(if rng.chance(0.3) { usual_terminal } else { (rng.below(100), rng.below(24)) })
+    pair.wander(u32(rng.below(1 << 32)), 8)
+  }
 }
 
 test "so do keys that snag at both I1 and I13, whose names begin alike" {

@@ -59,6 +59,12 @@ pub fn show(edit state: App) {
   // No key or timer can touch the player's moves from a replay or from the rules.
   claim if old state.mode is :replaying(_) | :reading_rules { state.game == old state.game }
 
+  // While the grid isn't drawn, the game stays as it is, unless the player leaves it or says yes.
+  claim ui.canvas called
+    or App.with_new_puzzle called
+    or (old state.mode is :confirming(_) and ui.is_pressed(:char('y')) returned true)
+    or state.game == old state.game
+
   // What's drawn is the replay that's under way, or else the player's own game.
   claim screen.draw.calls.size == 1
   claim before screen.draw(_, scene) {
