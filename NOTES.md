@@ -1,7 +1,9 @@
 # Notes
 
 ## Open questions about the spec
-None.
+- **Does a key that's pressed while the grid is out of sight come between two `h`s?** We say no, since
+  I'm to go on from just where I was. If the last key before the terminal shrank showed a hint, then
+  the first `h` after it's enlarged makes that move.
 
 ## Rules that must always hold
 1. Every row and every column holds exactly two corners.
@@ -21,6 +23,8 @@ None.
 12. A tip names the very line that a hint on that grid then moves, until I start over.
 13. Tab tells me to make a kink only while some loop has more than four corners.
 14. No tangle comes twice in any ten puzzles that I'm dealt in a row.
+15. While the terminal is too small to show my grid, my grid, moves, selection and help stay as they
+    are, unless I leave the puzzle or say yes to a question.
 
 ## Other rules that a player would notice
 - A kink is a corner where two runs meet that are each one step long, unless they're two sides of a
@@ -44,8 +48,8 @@ None.
   puzzle isn't solved. Ctrl-C doesn't ask.
 - `h` selects the line to move next, clears any refusal, and names the move, its key and the moves
   to go. It does nothing on a finished puzzle, in a replay, on the rules page or in a question.
-- A second `h` makes that move, or that undo, only if no other key came between, even one that does
-  nothing. The hint stays on the screen for as long as a refusal would.
+- A second `h` makes that move, or that undo, only if no other key came between while the grid
+  showed, even one that does nothing. The hint stays on the screen for as long as a refusal would.
 - `t` selects the line that the hint would move, and names only that: "Tip: try row 2." Where the
   hint is to undo, it says "Tip: undo (u)." and selects nothing. It does nothing where `h` does nothing.
 - A tip takes the place of a refusal or a hint, and stays for as long as a hint would. A second `t`
@@ -76,6 +80,9 @@ None.
   The top line has the moves and the par. A message is cut off after two rows.
 - Below 26 rows the sidebar has no dividing lines, so that it can name every key.
 - If the grid doesn't fit at the size that it was dealt, a message takes its place, even once it has
-  shrunk. The keys still work.
+  shrunk. The arrows, the pushes, Space, Tab, `u`, Backspace, `r`, `t`, `h` and `g` then do nothing to
+  the game. The other keys, the rules page, a question and a replay all work.
+- Under that message there's no advice on what to push, and no hint, tip or refusal. They come back
+  with the grid. The finish, a replay's caption and the offer of the rules still show.
 - The rules wrap to the terminal's width, and scrolling them stops at each end. Their title names
   Esc, ↑ and ↓ whether or not the page fits, and is whole in 40 columns or more.

@@ -20,7 +20,8 @@ yarn becomes plain, separate loops.
     tmp/main --level 5 --puzzle 42    # the same puzzle every time
 
 There are eight levels, from one loop on a grid of 5 to four loops on a grid of 16. All of them fit
-a UTF-8 terminal of 80 by 24, and a larger one spreads them out. Nothing is saved.
+a UTF-8 terminal of 80 by 24, and a larger one spreads them out. If a terminal is too small for the
+grid, play waits until you enlarge it or choose a smaller level. Nothing is saved.
 
 ## Playing
 Each row and each column holds one run of yarn, and the vertical run is on top at a crossing.
@@ -101,6 +102,9 @@ help that the finish reports.
 - `p` replays only the player's own finished game, and only `g` a solution. A replay starts at its
   record's first grid, and each step goes forward or back by one recorded move. Nothing pressed in a
   replay or on the rules page changes the game.
+- While the grid isn't drawn, no key changes the grid, the moves, the selection or the help, unless
+  it deals a new puzzle or says yes to a question. Whether a grid fits the terminal, and that no
+  advice shows without it, are only tested.
 - Starting over, leaving or quitting asks first exactly when there are moves and the puzzle isn't
   finished, and then goes ahead only on `y`. No key starts a game another way. Ctrl-C is outside this
   rule, and quits without asking.

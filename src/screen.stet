@@ -33,38 +33,52 @@ pub data Scene {
   move_count: Size,
   message: Text,
   message_style: Style = Style {},
+  // What takes the message's place while the grid doesn't fit, if it's no use without one.
+  message_without_grid: Text? = none,
   // Each is a key's name and what it does.
   keys: List<(Text, Text)>,
 }
 
-pub fn draw(state: App, scene: Scene) {
+// Returns whether there was room for the grid.
+pub fn draw(state: App, scene: Scene) -> Bool {
+  var is_grid_shown = false
   ui.with_size((columns, rows) => {
     if columns >= min_columns_for_sidebar {
       ui.row(height: :fill, gap: 1, () => {
-        yarn(state, scene)
+        is_grid_shown = yarn(state, scene)
         sidebar(state, scene, has_separators: rows >= min_rows_for_separators)
       })
     } else {
       moves = scene.move_count.with_noun("move", "moves")
       ui.label("{state.level.title}, {moves} (par {state.par})", style: bold)
-      yarn(state, scene)
+      is_grid_shown = yarn(state, scene)
     }
 
     ui.column(height: :fixed(2), padding: (1, 0), () => {
-      ui.text(scene.message, style: scene.message_style)
+      if not is_grid_shown and scene.message_without_grid is some(message) {
+        ui.text(message)
+      } else {
+        ui.text(scene.message, style: scene.message_style)
+      }
     })
   })
+
+  is_grid_shown
 }
 
-fn yarn(state: App, scene: Scene) {
+fn yarn(state: App, scene: Scene) -> Bool {
+  var is_shown = false
   ui.with_size((columns, rows) => {
     // The spacing suits the grid at its largest, so that it can be seen to shrink.
     if board.spacing_for(state.level.size, columns, rows) is some(spacing) {
       ui.canvas((edit frame) => board.draw(edit frame, scene.tangle, spacing, scene.marks))
+      is_shown = true
     } else {
       ui.text("This puzzle needs a larger terminal. Any puzzle fits in 80 by 24.")
     }
   })
+
+  is_shown
 }
 
 fn sidebar(state: App, scene: Scene, has_separators: Bool) {

@@ -83,15 +83,15 @@ pub fn show(edit state: App) {
   match state.mode {
     :playing => show_game(edit state)
     :replaying(shown) => {
-      screen.draw(state, replay_scene(shown))
+      _ = screen.draw(state, replay_scene(shown))
       handle_replay(edit state.mode)
     }
     :confirming(request) => {
-      screen.draw(state, game_scene(state.game, state.par))
+      _ = screen.draw(state, game_scene(state.game, state.par))
       confirmation_dialog(edit state, request)
     }
     :reading_rules => {
-      screen.draw(state, game_scene(state.game, state.par))
+      _ = screen.draw(state, game_scene(state.game, state.par))
       rules_dialog(edit state)
     }
   }
@@ -120,19 +120,19 @@ fn show_game(edit state: App) {
     if key == :char('p') { Replay.new called }
   }
 
-  screen.draw(state, game_scene(state.game, state.par))
-  if ui.is_pressed(:char('g')) { state.watch_solution() }
+  is_grid_shown = screen.draw(state, game_scene(state.game, state.par))
+  if is_grid_shown and ui.is_pressed(:char('g')) { state.watch_solution() }
   if state.game.is_solved() {
     if ui.is_pressed(:char('p')) { state.mode = :replaying(Replay.new(state.game.trail)) }
     if ui.is_pressed(:enter) { state.request(:deal(state.next_level())) }
-  } else {
+  } else if is_grid_shown {
     handle_hints(edit state)
     handle_moves(edit state.game)
   }
 
-  if ui.is_pressed(:char('u')) or is_backspace_pressed() { state.game.undo() }
+  if is_grid_shown and (ui.is_pressed(:char('u')) or is_backspace_pressed()) { state.game.undo() }
   if ui.is_pressed(:char('?')) { state.mode = :reading_rules }
-  if ui.is_pressed(:char('r')) { state.request(:restart) }
+  if is_grid_shown and ui.is_pressed(:char('r')) { state.request(:restart) }
   if ui.is_pressed(:char('n')) { state.request(:deal(state.level)) }
   for index, level in Level.all {
     if ui.is_pressed(:char(Char(u8('1' + index)))) { state.request(:deal(level)) }
@@ -198,6 +198,7 @@ fn playing_scene(playing: Game) -> Scene {
     marks: Marks { selected: playing.selected },
     move_count: playing.trail.moves.size,
     message: wording.prompt(playing),
+    message_without_grid: wording.welcome(playing),
     keys: playing_keys,
   }
 

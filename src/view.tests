@@ -729,7 +729,7 @@ test "a grid that's out of sight can't be undone or started over, but it can be 
 
 test "a hint, a tip or a refusal goes out of sight with the grid, and comes back with it" {
   var player = player_of_24()
-  before = player.press(each("wh", "wt", "wa", "w ", "w{down}s"))
+  before = player.press(each("wh", "wt", "wa", "w ", "ww"))
   expect not before.contains("Push row")
   expect player.resize(80, 7).lines()[5..].all(line => line.is_blank())
   _ = player.press("h{up}")

@@ -123,13 +123,13 @@ pub fn prompt(playing: Game) -> Text {
   line = playing.selected
   keys = if line.axis is :row { "w or s" } else { "a or d" }
   kink = if playing.tangle().has_kink(line) { ", or shrink its kink with Space" } else { "" }
-  goal = if playing.trail.moves.is_empty() {
-    "\nPress ? for the rules. The goal is plain, separate loops."
-  } else {
-    ""
-  }
+  "Push {line_name(line)} with {keys}{kink}.\n{welcome(playing)}".trim_end()
+}
 
-  "Push {line_name(line)} with {keys}{kink}.{goal}"
+// It's empty once a move has been made.
+pub fn welcome(playing: Game) -> Text {
+  if not playing.trail.moves.is_empty() { return "" }
+  "Press ? for the rules. The goal is plain, separate loops."
 }
 
 pub fn finish(solved: Game, par: Size) -> Text {
