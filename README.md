@@ -144,7 +144,8 @@ help that the finish reports.
 - The drawing, with the vertical run on top, and the count of crossings, both against a plain model.
 - That a puzzle starts with a crossing, and that numbers 0 to 19 deal the grids that they always have.
 - That those numbers' pars total 4,000 at most over the eight levels (it's 2,825), and that a deal, a
-  tip, a hint and `g` each take under a second on the last level.
+  tip, a hint and `g` each take under a second on the last level. So does each of 30 deals in a
+  row on the first, which has the most repeats to pass over.
 - The messages, the rules page and its scrolling, the colors, the options, and that the terminal is
   put back.
 

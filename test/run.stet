@@ -53,6 +53,15 @@ fn follow_hints(terminal: net.Conn, edit screen: tui.Pane) {
   expect_within_a_second(terminal, edit screen, "h", "after watching the solution!")
 }
 
+// The first level has the most repeats to pass over.
+fn deal_many(terminal: net.Conn, edit screen: tui.Pane) {
+  for _ in 0..30 {
+    terminal.add("w".bytes)
+    wait_for(terminal, edit screen, "Moves     1")
+    expect_within_a_second(terminal, edit screen, "ny", "Moves     0")
+  }
+}
+
 fn main() {
   program = settings.program("PROGRAM") else panic("PROGRAM isn't set")
   options = exec.Start {
@@ -67,6 +76,7 @@ fn main() {
   terminal = Exec.stream(child, :input) else panic("it has no terminal")
   var screen = tui.Pane.new(80, 24, 0)
   wait_for(terminal, edit screen, "Stray Twist")
+  deal_many(terminal, edit screen)
 
   // The last level has the largest grid.
   expect_within_a_second(terminal, edit screen, "8", "Grid      16")
