@@ -40,6 +40,7 @@ pub fn App.new(level: Level, number: u32) -> App {
   claim result.level == level
     and result.number == number
     and result.puzzle == snarl.deal(level, number)
+  claim result.recent == [result.puzzle.tangle()]
 
   puzzle = snarl.deal(level, number)
   first_guide = Frozen.of(Guide.new(puzzle))
