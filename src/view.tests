@@ -1,58 +1,17 @@
-// A Session runs the view with no terminal.
 import random
-import extra/tui { Frame }
 import ./grid { Line }
 import ./model
 import ./moves { Action, Move }
+import ./player {
+  Player, down, escape, has_score, left, message, page_down, page_up, right, shift_down, up,
+}
 import ./samples { from_picture }
 import ./snarl { Level }
 import ./trail
 
-const up = "\x1b[A"
-const down = "\x1b[B"
-const right = "\x1b[C"
-const left = "\x1b[D"
-const escape = "\x1b"
-const page_up = "\x1b[5~"
-const page_down = "\x1b[6~"
-const shift_down = "\x1b[1;2B"
-
-type Player { state: App, session: ui.Session = ui.Session.new((80, 24)) }
-
-fn player_of(drawn: Str) -> Player {
-  var state = App.new(:stray_twist, 1)
-  state.game = Game.new(from_picture(drawn))
-  Player { state }
-}
-
-fn Player.frame(edit self) -> Frame {
-  @session.render((edit provider) => with ui.View = edit provider { show(edit @state) })
-}
-
-// Returns the text on the screen after these keys are typed.
-fn Player.press(edit self, keys: Str) -> Text {
-  @session.send_keys(keys, uses_alt: false)
-  @frame().text()
-}
-
-// Makes a move with the keys that a person would use.
-fn Player.make(edit self, move: Move) {
-  while @state.game.selected != move.line {
-    _ = @press(if move.line.axis is :row { down } else { right })
-  }
-
-  _ = @press(match (move.line.axis, move.action) {
-    (:row, :push(:back)) => "w"
-    (:row, :push(:forward)) => "s"
-    (:column, :push(:back)) => "a"
-    (:column, :push(:forward)) => "d"
-    (_, :shrink) => " "
-  })
-}
-
 test "each level fits in 80 by 24, and can be solved from the keyboard" {
   set_time_limit(120s)
-  var player = new_player(each(Level.all))
+  var player = Player(each(Level.all), 1)
   solution = copy player.state.puzzle.solution.moves
   for move in solution {
     shown = player.press("")
@@ -65,7 +24,7 @@ test "each level fits in 80 by 24, and can be solved from the keyboard" {
 }
 
 test "a refused swap marks the ends that interfere, and names them" {
-  var player = player_of("a.a. .b.b a.a. .b.b")
+  var player = Player.with_grid("a.a. .b.b a.a. .b.b")
   shown = player.press("s")
   expect shown.contains("Snagged at C1 and B2") and shown.count("X") == 2
   expect player.press(down).count("X") == 0
@@ -73,7 +32,7 @@ test "a refused swap marks the ends that interfere, and names them" {
 }
 
 test "all four ends of twin runs are shown" {
-  var player = player_of("a..a .bb. .bb. a..a")
+  var player = Player.with_grid("a..a .bb. .bb. a..a")
   shown = player.press("{down}s")
   expect shown.contains("Snagged at B2, C2, B3 and C3") and shown.count("X") == 4
 }
@@ -87,37 +46,37 @@ test "a key that does nothing says why" {
     ("{right}w", "A column moves sideways"),
     ("u", "nothing to undo"),
   )
-  var player = player_of("aa... ...bb ...bb .aa.. a.a..")
+  var player = Player.with_grid("aa... ...bb ...bb .aa.. a.a..")
   expect player.press(keys).contains(reason)
 }
 
 test "a refusal names the kind of snag, and Tab says when there's no kink" {
-  var player = player_of("a.a. .b.b a.a. .b.b")
+  var player = Player.with_grid("a.a. .b.b a.a. .b.b")
   expect player.press("s").contains("each run has just one end inside")
   expect message(player.press("\t")) == no_kinks_left
-  player = player_of("aa. a.a .aa")
+  player = Player.with_grid("aa. a.a .aa")
   expect player.press("s").contains("their ends are level")
 }
 
 test "the prompt names the selected line and the keys that push it" {
-  var player = player_of("a..a .bb. .bb. a..a")
+  var player = Player.with_grid("a..a .bb. .bb. a..a")
   expect player.press("").contains("Push row 1 with w or s.")
   expect player.press(right).contains("Push column D with a or d.")
 }
 
 test "Shift and an arrow pushes too" {
-  var player = player_of("a..a .bb. .bb. a..a")
+  var player = Player.with_grid("a..a .bb. .bb. a..a")
   expect player.press(shift_down).contains("Crossings 2")
   expect player.state.game.selected == Line { axis: :row, at: 1 }
 }
 
 test "Backspace undoes on a terminal that sends it as Ctrl-H" {
-  var player = new_player(:stray_twist)
+  var player = Player(:stray_twist, 1)
   expect player.press("w\x08").contains("Moves     0")
 }
 
 test "a solved puzzle stays solved until a move is undone" {
-  var player = player_of("aa. .aa a.a")
+  var player = Player.with_grid("aa. .aa a.a")
   expect player.press("{up}\t").contains("shrink its kink with Space")
   expect player.press(" wasd ")
     .contains("Loose at last, in 1 move (par {player.state.par}), with no help!")
@@ -125,34 +84,28 @@ test "a solved puzzle stays solved until a move is undone" {
 }
 
 test "a screen of any size can be drawn" (columns: u8, rows: u8) {
-  var player = player_of("aa. .aa a.a")
-  player.session.resize((Int(columns), Int(rows)))
+  var player = Player.with_grid("aa. .aa a.a")
+  _ = player.resize(columns, rows)
   expect player.frame().columns == columns
 }
 
 test "a terminal that's too small for the grid is told so" {
-  var player = Player { state: App.new(:two_ply, 1), session: ui.Session.new((60, 8)) }
+  var player = Player(:two_ply, 1, terminal: (60, 8))
   expect player.press("").contains("needs a larger terminal")
 }
 
 test "below 72 columns, a line takes the sidebar's place" {
-  var player = new_player(:gordian_skein)
+  var player = Player(:gordian_skein, 1)
   columns = each(71, 72)
-  player.session.resize((columns, 24))
-  shown = player.press("w")
+  shown = player.resize(columns, 24, keys: "w")
   expect shown.contains("Crossings") == (columns == 72)
   expect shown.contains("Gordian Skein, 1 move (par {player.state.par})") == (columns == 71)
   expect not shown.contains("needs a larger terminal")
 }
 
-fn Player.wait(edit self, time: Duration) -> Text {
-  @session.advance(time)
-  @frame().text()
-}
-
 // Solves a puzzle in three moves, with a refusal and a move that's undone along the way.
 fn finisher() -> Player {
-  var player = player_of("a...a .bb.. .b.b. ..bb. a...a")
+  var player = Player.with_grid("a...a .bb.. .b.b. ..bb. a...a")
   expect player.press("wu{down}s").contains("Snagged")
   expect player.press(" {up}{up}s{right}d").contains("Loose at last, in 3 moves")
   player
@@ -179,14 +132,12 @@ test "a replay can be paused, and stepped either way" {
 }
 
 test "a puzzle that isn't finished has no replay" {
-  var player = player_of("aa. .aa a.a")
+  var player = Player.with_grid("aa. .aa a.a")
   expect player.press("p").contains("Push row 1")
 }
 
-fn new_player(level: Level) -> Player { Player { state: App.new(level, 1) } }
-
 test "Enter goes on to the next level, but only from a solved puzzle" {
-  var player = player_of("aa. .aa a.a")
+  var player = Player.with_grid("aa. .aa a.a")
   expect player.press("\r").contains("Level 1, no. 1")
   expect player.press(" \r").contains("Level 2, no. 2")
   expect player.state.game == Game.new(snarl.deal(:dropped_stitch, 2).tangle())
@@ -194,7 +145,7 @@ test "Enter goes on to the next level, but only from a solved puzzle" {
 }
 
 test "n deals another puzzle, and a digit changes the level" {
-  var player = Player { state: App.new(:stray_twist, u32.max_value()) }
+  var player = Player(:stray_twist, u32.max_value())
   expect player.press("n").contains("Level 1, no. 0")
   expect player.press("3").contains("Level 3, no. 1")
   expect player.press("90").contains("Level 3, no. 1")
@@ -207,7 +158,7 @@ test "a new puzzle isn't the old one over again, even in other colors" {
     (:two_ply, 3726, "n"),
     (:two_ply, 4557, "n"),
   )
-  var player = Player { state: App.new(level, u32(number)) }
+  var player = Player(level, u32(number))
   before = player.press("").replace("no. {number}", "")
   expect player.press(key).replace("no. {player.state.number}", "") != before
 }
@@ -217,19 +168,19 @@ test "n passes over the tangles of the last nine puzzles, and no others" {
     (4, [5, 7, 8, 9, 10, 12, 13, 16, 19, 27]),
     (5, [6, 7, 8, 9, 10, 12, 13, 16, 19, 24]),  // No. 24 has the tangle of no. 5.
   )
-  var player = Player { state: App.new(:stray_twist, u32(first)) }
+  var player = Player(:stray_twist, u32(first))
   for number in expected { expect player.press("n").contains("Level 1, no. {number} ") }
 }
 
 test "a puzzle is remembered through another level and starting over, but not by a new program" {
-  var player = Player { state: App.new(:stray_twist, 4) }
+  var player = Player(:stray_twist, 4)
   expect player.press("2" + "r".repeat(9)).contains("Level 2, no. 5 ")
   expect player.press("1").contains("Level 1, no. 7 ")
   expect App.new(:stray_twist, 6).game.tangle() == App.new(:stray_twist, 4).game.tangle()
 }
 
 test "a stray key can't throw away a puzzle that's under way" {
-  var player = new_player(:stray_twist)
+  var player = Player(:stray_twist, 1)
   key = each("r", "n", "2", "q")
   asked = player.press("w" + key)
   expect asked.contains("will be lost") and asked.contains("Moves     1")
@@ -246,7 +197,7 @@ test "a stray key can't throw away a puzzle that's under way" {
 }
 
 test "watching a solution leaves the player's own moves as they were" {
-  var player = new_player(:two_ply)
+  var player = Player(:two_ply, 1)
   expect player.press("wg").contains("Move 1 of")
   expect player.press(right.repeat(100)).contains("Grid      4 → 4")
   expect player.press(escape).contains("Moves     1")
@@ -258,7 +209,7 @@ test "whatever keys are pressed, undoing every move leads back to the puzzle" (
   choices: KeyChoices,
 ) {
   set_time_limit(120s)
-  var player = new_player(:stray_twist)
+  var player = Player(:stray_twist, 1)
   _ = player.frame()
   for choice in choices {
     events = player.session.active_events()
@@ -272,7 +223,7 @@ test "whatever keys are pressed, undoing every move leads back to the puzzle" (
 }
 
 test "the rules are offered at the start, and fit on the screen" {
-  var player = new_player(:stray_twist)
+  var player = Player(:stray_twist, 1)
   expect player.press("").contains("Press ? for the rules")
   shown = player.press("?w")
   flowed = shown.replace("│", " ").words().list().join(" ")
@@ -301,25 +252,24 @@ fn has_picture(shown: Str, picture: [Text]) -> Bool {
 }
 
 test "in 60 columns, the rules still show that runs with level ends can't swap" {
-  var player = Player { state: App.new(:stray_twist, 1), session: ui.Session.new((60, 24)) }
+  var player = Player(:stray_twist, 1, terminal: (60, 24))
   expect has_picture(player.press("?"), swap_examples[3])
 }
 
 test "at any width, each example of a swap is whole, over its own answer" {
-  var player = new_player(:stray_twist)
+  var player = Player(:stray_twist, 1)
   _ = player.press("?")
 
   // In 24 rows the page may have to scroll, which lays it out another way.
   (narrowest, rows) = each((16, 100), (40, 24))
   for columns in reverse narrowest..=80 {
-    player.session.resize((columns, rows))
-    shown = player.frame().text()
+    shown = player.resize(columns, rows)
     for example in swap_examples { expect has_picture(shown, example) }
   }
 }
 
 test "on a small screen, Page Down reaches the end of the rules" {
-  var player = Player { state: App.new(:stray_twist, 1), session: ui.Session.new((40, 20)) }
+  var player = Player(:stray_twist, 1, terminal: (40, 20))
   expect not player.press("?").contains("back.")
   shown = player.press(page_down.repeat(3))
   expect shown.contains("back.") and shown.contains("deal.")
@@ -338,13 +288,14 @@ fn says_how_to_scroll(shown: Str) -> Bool {
 }
 
 test "in 60 by 24, the rules say that the arrows scroll them, which leaves the game alone" {
-  var player = Player { ..player_of_24(), session: ui.Session.new((60, 24)) }
+  var player = Player(:stray_twist, 24, terminal: (60, 24))
   opened = player.press("?")
   expect says_how_to_scroll(opened) and page_rows(opened)[0].starts_with("  GOAL")
   expect page_rows(player.press(down)).starts_with(page_rows(opened)[1..])
   expect page_rows(player.press(down.repeat(30))).last()?.ends_with("the deal.") == true
   expect player.press(up.repeat(31)) == opened
-  expect player.press(escape).contains("Push row 1") and player.state == player_of_24().state
+  expect player.press(escape).contains("Push row 1")
+    and player.state == Player(:stray_twist, 24).state
 }
 
 // A wider terminal doesn't widen the rules, and a shorter one has no room inside their frame.
@@ -357,11 +308,11 @@ test "at any size, all of the rules can be read by the keys that the screen name
   seed: u32,
 ) {
   set_time_limit(120s)
-  var player = Player { ..player_of_24(), session: ui.Session.new((columns, 100)) }
+  var player = Player(:stray_twist, 24, terminal: (columns, 100))
   whole = page_rows(player.press("?"))
   expect whole[0].starts_with("  GOAL") and whole[whole.size - 1].ends_with("deal.")
 
-  player.session.resize((columns, rows))
+  _ = player.resize(columns, rows)
   height = min(rows - 2, whole.size)
   page = max(height - 1, 1)
   steps: List<(Text, Int)> = [(down, 1), (up, -1), (page_down, page), (page_up, -page)]
@@ -377,22 +328,14 @@ test "at any size, all of the rules can be read by the keys that the screen name
   }
 }
 
-// The puzzle of the ticket's cases. Its rows run A–C, B–D, A–E, C–D and B–E.
-fn player_of_24() -> Player {
-  player = Player { state: App.new(:stray_twist, 24) }
-  expect player.state.game.tangle() == from_picture("a.a.. .a.a. a...a ..aa. .a..a")
-  player
-}
-
-// The last two of 24 rows, as one line.
-fn message(shown: Str) -> Text { shown.lines()[22..].join(" ").words().list().join(" ") }
-
-fn has_score(shown: Str, moves: Int, hints: Int) -> Bool {
-  shown.contains("Moves     {moves} (par") and shown.contains("Hints     {hints} ")
+// Many of the tests play this puzzle. Its rows run A–C, B–D, A–E, C–D and B–E.
+test "level 1, no. 24 has the grid that the tests expect" {
+  expect Player(:stray_twist, 24).state.game.tangle()
+    == from_picture("a.a.. .a.a. a...a ..aa. .a..a")
 }
 
 test "a hint clears a refusal, and asking again after the rules is free and makes no move" {
-  var player = player_of_24()
+  var player = Player(:stray_twist, 24)
   expect player.press("s").contains("Snagged at C1 and B2")
   shown = player.press("h")
   expect shown.count("X") == 0 and has_score(shown, 0, 1)
@@ -403,7 +346,7 @@ test "a hint clears a refusal, and asking again after the rules is free and make
 }
 
 test "a second h makes the move, undo brings its hint back, and starting over clears the count" {
-  var player = player_of_24()
+  var player = Player(:stray_twist, 24)
   first = message(player.press("h"))
   expect has_score(player.press("h"), 1, 1)
   second = player.press("h")
@@ -416,22 +359,22 @@ test "a second h makes the move, undo brings its hint back, and starting over cl
 }
 
 test "any key between two h's stops the move, but a wait or a resize doesn't" {
-  var player = player_of_24()
+  var player = Player(:stray_twist, 24)
   shown = player.press("h")
   expect player.press(each("x", "\x1b[15~", "\x1b[200~h\x1b[201~")) == shown
   expect player.press("h") == shown
-  player.session.resize((100, 30))
+  _ = player.resize(100, 30)
   _ = player.wait(1m)
   expect has_score(player.press("h"), 1, 1)
 }
 
 test "Ctrl-H after a hint undoes" {
-  var player = player_of_24()
+  var player = Player(:stray_twist, 24)
   expect has_score(player.press("wh\x08"), 0, 1)
 }
 
 test "the hinted move counts down when it's made from the other line of its swap or kink" {
-  var player = new_player(:pocket_tangle)
+  var player = Player(:pocket_tangle, 1)
   for to_go in reverse 1..=player.state.par {
     expect player.press("h").contains(" {to_go.with_noun("move", "moves")} to go.")
     before = copy player.state.game.tangle()
@@ -449,7 +392,7 @@ test "the hinted move counts down when it's made from the other line of its swap
 }
 
 test "the same keys give the same hints after starting over" {
-  var player = new_player(:kittens_work)
+  var player = Player(:kittens_work, 1)
   before = copy player.state
   _ = player.press("whwh{right}dhhry")
   expect player.state == before
@@ -457,7 +400,7 @@ test "the same keys give the same hints after starting over" {
 
 // No puzzle is known that leads to such a grid, so this one has linked rings.
 test "where no way is found, the hint is to undo, and a second h does" {
-  var player = player_of("a.a. .b.b a.a. .b.b")
+  var player = Player.with_grid("a.a. .b.b a.a. .b.b")
   shown = player.press("wh")
   expect message(shown) == "Hint: undo (u)." and has_score(shown, 1, 1)
   expect player.state.game.selected == Line { axis: :row, at: 3 }
@@ -465,7 +408,7 @@ test "where no way is found, the hint is to undo, and a second h does" {
 }
 
 test "where the hint is to undo, g says so, and counts as that hint" {
-  var player = player_of("a.a. .b.b a.a. .b.b")
+  var player = Player.with_grid("a.a. .b.b a.a. .b.b")
   shown = player.press("wg")
   expect message(shown) == "Hint: undo (u)." and has_score(shown, 1, 1)
   expect player.state.mode is :playing and not player.state.game.has_watched
@@ -473,7 +416,7 @@ test "where the hint is to undo, g says so, and counts as that hint" {
 }
 
 test "g starts from the player's grid, and shows the moves that the hints then give" {
-  var player = player_of_24()
+  var player = Player(:stray_twist, 24)
   _ = player.press("w")
   rolled = copy player.state.game.tangle()
   _ = player.press("g")
@@ -494,7 +437,7 @@ test "after 200 random pushes on the last level, the hints count down to four se
   seed: u32,
 ) {
   set_time_limit(120s)
-  var player = Player { state: App.new(:gordian_skein, 14) }, rng = random.new(seed)
+  var player = Player(:gordian_skein, 14), rng = random.new(seed)
   for _ in 0..200 {
     edit game = player.state.game
     move = samples.random_move(game.tangle(), edit rng, may_shrink: false)
@@ -514,7 +457,7 @@ test "after 200 random pushes on the last level, the hints count down to four se
 }
 
 test "in 60 by 24, the top line has the par, a hint is whole, and the rules name h" {
-  var player = Player { state: App.new(:dropped_stitch, 0), session: ui.Session.new((60, 24)) }
+  var player = Player(:dropped_stitch, 0, terminal: (60, 24))
   par = player.state.par
   expect player.press("").starts_with("Dropped Stitch, 0 moves (par {par})")
   hint = message(player.press("h"))
@@ -523,9 +466,8 @@ test "in 60 by 24, the top line has the par, a hint is whole, and the rules name
 }
 
 test "the sidebar is whole and names every key, in 24 rows or more" {
-  var player = Player { state: App.new(:gordian_skein, u32.max_value()) }
-  player.session.resize((80, each(24, 25, 26)))
-  shown = player.press("")
+  var player = Player(:gordian_skein, u32.max_value())
+  shown = player.resize(80, each(24, 25, 26))
   expect not shown.contains("…")
   for key in [
     "↑ ↓", "← →", "w a s d", "Space", "Tab", "u", "r", "t h", "g", "n", "1 to 8", "?", "q",
@@ -537,7 +479,7 @@ test "the sidebar is whole and names every key, in 24 rows or more" {
 const solution_of_24 = "{down}s{down} {down} {down} "
 
 test "a finish with no help says so, and neither h nor g changes that afterward" {
-  var player = player_of_24()
+  var player = Player(:stray_twist, 24)
   par = player.state.par
   shown = player.press(solution_of_24)
   expect message(shown)
@@ -551,7 +493,7 @@ test "a finish with no help says so, and neither h nor g changes that afterward"
 }
 
 test "hints take par, whether h makes their moves or the keys that they name do" {
-  var by_h = player_of_24(), by_hand = player_of_24()
+  var by_h = Player(:stray_twist, 24), by_hand = Player(:stray_twist, 24)
   par = by_h.state.par
   for _ in 0..par {
     key = message(by_hand.press("h")).cut('(').1?.cut(')').0 else panic("it names no key")
@@ -580,14 +522,14 @@ test "help lasts through an undo, until the player starts over" {
     ("th", "with 1 hint"),
     ("tg{escape}", "after watching the solution"),
   )
-  var player = player_of_24()
+  var player = Player(:stray_twist, 24)
   _ = player.press(before)
   while player.state.game.selected != Line { axis: :row, at: 0 } { _ = player.press(down) }
   expect message(player.press(solution_of_24)).contains("(par {player.state.par}), {help}! Press p")
 }
 
 test "the longest finish is whole in 60 columns" {
-  var player = Player { ..player_of_24(), session: ui.Session.new((60, 24)) }
+  var player = Player(:stray_twist, 24, terminal: (60, 24))
   _ = player.press("g" + escape)
   expect message(player.press(solution_of_24))
     .ends_with("solution! Press p to replay it, or Enter to go on.")
@@ -596,7 +538,7 @@ test "the longest finish is whole in 60 columns" {
 fn row_numbered(number: Int) -> Line { Line { axis: :row, at: number - 1 } }
 
 test "a tip clears a refusal and selects a line, and a second t changes nothing" {
-  var player = player_of_24()
+  var player = Player(:stray_twist, 24)
   expect player.press("s").contains("Snagged at C1 and B2")
   shown = player.press("t")
   expect message(shown) == "Tip: try row 2." and shown.count("X") == 0 and has_score(shown, 0, 0)
@@ -607,7 +549,7 @@ test "a tip clears a refusal and selects a line, and a second t changes nothing"
 }
 
 test "each grid has its own tip, which goes with an undo" {
-  var player = player_of_24()
+  var player = Player(:stray_twist, 24)
   shown = player.press("tst")
   expect message(shown) == "Tip: try row 4." and has_score(shown, 1, 0)
   expect player.state.game.selected == row_numbered(4)
@@ -617,7 +559,7 @@ test "each grid has its own tip, which goes with an undo" {
 }
 
 test "an h straight after a tip only shows the hint, which counts as it would have" {
-  var player = player_of_24()
+  var player = Player(:stray_twist, 24)
   shown = player.press("th")
   expect message(shown) == "Hint: swap row 2 with row 3 (s). 4 moves to go."
   expect has_score(shown, 0, 1)
@@ -627,7 +569,7 @@ test "an h straight after a tip only shows the hint, which counts as it would ha
 }
 
 test "tips add nothing to the hints at the finish, and then t does nothing" {
-  var player = player_of_24()
+  var player = Player(:stray_twist, 24)
   _ = player.press("hh")
   for number in [4, 3, 1] {
     expect message(player.press("t")) == "Tip: try row {number}."
@@ -641,20 +583,20 @@ test "tips add nothing to the hints at the finish, and then t does nothing" {
 }
 
 test "t does nothing on the rules page" {
-  var player = player_of_24()
+  var player = Player(:stray_twist, 24)
   expect not player.press("?t" + escape).contains("Tip:")
-  expect player.state.game.selected == row_numbered(1) and player.state == player_of_24().state
+  expect player.state.game.selected == row_numbered(1)
+    and player.state == Player(:stray_twist, 24).state
 }
 
 test "a tip can name a column, with or without the sidebar" {
-  session = ui.Session.new((each(80, 60), 24))
-  var player = Player { state: App.new(:dropped_stitch, 3), session }
+  var player = Player(:dropped_stitch, 3, terminal: (each(80, 60), 24))
   expect message(player.press("t")) == "Tip: try column A."
   expect player.state.game.selected == Line { axis: :column, at: 0 }
 }
 
 test "where the hint is to undo, so is the tip, and neither a second t nor an h then undoes" {
-  var player = player_of("a.a. .b.b a.a. .b.b")
+  var player = Player.with_grid("a.a. .b.b a.a. .b.b")
   shown = player.press("wt")
   expect message(shown) == "Tip: undo (u)." and has_score(shown, 1, 0)
   expect player.state.game.selected == row_numbered(4)
@@ -664,7 +606,7 @@ test "where the hint is to undo, so is the tip, and neither a second t nor an h 
 }
 
 test "on the last level, a tip is given, and the sidebar and the whole rules page name t" {
-  var player = Player { state: App.new(:gordian_skein, 14) }
+  var player = Player(:gordian_skein, 14)
   shown = player.press("t")
   expect message(shown) == "Tip: try row 1."
   expect shown.contains("│ t h       tip, hint") and shown.contains("│ q         quit")
@@ -677,7 +619,7 @@ const no_kinks_yet = "There are no kinks yet. Push lines until two short runs me
 const no_kinks_left = "No kinks are left. Push the loops apart until each is outside the others."
 
 test "with one rectangle inside another, Tab says to part them, and an undo brings a kink back" {
-  var player = Player { state: App.new(:cats_cradle, 5) }
+  var player = Player(:cats_cradle, 5)
   _ = player.press("h".repeat(28))
   selected = player.state.game.selected
   shown = player.press("\t")
@@ -687,24 +629,19 @@ test "with one rectangle inside another, Tab says to part them, and an undo brin
 }
 
 test "Tab says the same of rectangles that cross" {
-  var player = Player { state: App.new(:two_ply, 0) }
+  var player = Player(:two_ply, 0)
   shown = player.press("h".repeat(16) + "\t")
   expect message(shown) == no_kinks_left and shown.contains("Crossings 2 ")
 }
 
 test "while a loop has a corner to spare, Tab says to make a kink" {
   (level, number) = each((Level.cats_cradle, 5), (:stray_twist, 24))
-  var player = Player { state: App.new(level, u32(number)) }
+  var player = Player(level, u32(number))
   expect message(player.press("\t")) == no_kinks_yet
 }
 
-fn Player.resize(edit self, columns: Int, rows: Int) -> Text {
-  @session.resize((columns, rows))
-  @frame().text()
-}
-
 test "a grid that's out of sight takes no moves and gets no help, until the terminal is larger" {
-  var player = Player { state: App.new(:gordian_skein, 0) }
+  var player = Player(:gordian_skein, 0)
   dealt = player.press("")
   _ = player.resize(60, 16)
   shown = player.press("w{down}thhg")
@@ -716,7 +653,7 @@ test "a grid that's out of sight takes no moves and gets no help, until the term
 }
 
 test "a grid that's out of sight can't be undone or started over, but it can be left" {
-  var player = Player { state: App.new(:gordian_skein, 0) }
+  var player = Player(:gordian_skein, 0)
   _ = player.press("w")
   _ = player.resize(60, 16)
   shown = player.press("u\x7f\x08r")
@@ -728,7 +665,7 @@ test "a grid that's out of sight can't be undone or started over, but it can be 
 }
 
 test "a hint, a tip or a refusal goes out of sight with the grid, and comes back with it" {
-  var player = player_of_24()
+  var player = Player(:stray_twist, 24)
   before = player.press(each("wh", "wt", "wa", "w ", "ww"))
   expect not before.contains("Push row")
   expect player.resize(80, 7).lines()[5..].all(line => line.is_blank())
@@ -737,7 +674,7 @@ test "a hint, a tip or a refusal goes out of sight with the grid, and comes back
 }
 
 test "a hint that went out of sight is still followed by the next h that's pressed in sight of it" {
-  var player = player_of_24()
+  var player = Player(:stray_twist, 24)
   _ = player.press("h")
   _ = player.resize(60, 8)
   _ = player.press(each("h", "w", "x"))
@@ -745,10 +682,8 @@ test "a hint that went out of sight is still followed by the next h that's press
 }
 
 test "a key that comes with a resize goes by the new size" {
-  var player = Player { state: App.new(:gordian_skein, 0), session: ui.Session.new((60, 16)) }
+  var player = Player(:gordian_skein, 0, terminal: (60, 16))
   expect player.press("w").contains("0 moves")
-  player.session.resize((80, 24))
-  expect has_score(player.press("w"), 1, 0)
-  player.session.resize((60, 16))
-  expect player.press("u").contains("1 move (")
+  expect has_score(player.resize(80, 24, keys: "w"), 1, 0)
+  expect player.resize(60, 16, keys: "u").contains("1 move (")
 }
