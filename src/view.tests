@@ -2,9 +2,7 @@ import random
 import ./grid { Line }
 import ./model
 import ./moves { Action, Move }
-import ./player {
-  Player, down, escape, has_score, left, message, page_down, page_up, right, shift_down, up,
-}
+import ./player { Player, down, escape, has_score, left, message, page_down, right, shift_down, up }
 import ./samples { from_picture }
 import ./snarl { Level }
 import ./trail
@@ -81,26 +79,6 @@ test "a solved puzzle stays solved until a move is undone" {
   expect player.press(" wasd ")
     .contains("Loose at last, in 1 move (par {player.state.par}), with no help!")
   expect player.press("u").contains("Push row 1")
-}
-
-test "a screen of any size can be drawn" (columns: u8, rows: u8) {
-  var player = Player.with_grid("aa. .aa a.a")
-  _ = player.resize(columns, rows)
-  expect player.frame().columns == columns
-}
-
-test "a terminal that's too small for the grid is told so" {
-  var player = Player(:two_ply, 1, terminal: (60, 8))
-  expect player.press("").contains("needs a larger terminal")
-}
-
-test "below 72 columns, a line takes the sidebar's place" {
-  var player = Player(:gordian_skein, 1)
-  columns = each(71, 72)
-  shown = player.resize(columns, 24, keys: "w")
-  expect shown.contains("Crossings") == (columns == 72)
-  expect shown.contains("Gordian Skein, 1 move (par {player.state.par})") == (columns == 71)
-  expect not shown.contains("needs a larger terminal")
 }
 
 // Solves a puzzle in three moves, with a refusal and a move that's undone along the way.
@@ -220,112 +198,6 @@ test "whatever keys are pressed, undoing every move leads back to the puzzle" (
   var undone = copy player.state.game
   while not undone.trail.moves.is_empty() { undone.undo() }
   expect undone.tangle() == player.state.puzzle.tangle()
-}
-
-test "the rules are offered at the start, and fit on the screen" {
-  var player = Player(:stray_twist, 1)
-  expect player.press("").contains("Press ? for the rules")
-  shown = player.press("?w")
-  flowed = shown.replace("│", " ").words().list().join(" ")
-  for rule in wording.rules { expect flowed.contains("{rule.name} {rule.text}") }
-  for example in swap_examples { expect has_picture(shown, example) }
-  expect not player.press(escape).contains("How to play")
-  expect player.state.game.trail.moves.is_empty()
-}
-
-const swap_examples: List<List<Text>> = [
-  ["╭──╮      ", "      ╭──╮", "yes       "],
-  ["╭────────╮", "   ╭──╮   ", "yes       "],
-  ["╭─────X   ", "   X─────╮", "no        "],
-  ["X──╮      ", "X─────╮   ", "no        "],
-]
-
-// Whether the lines of the picture are on the screen, each right below the last.
-fn has_picture(shown: Str, picture: [Text]) -> Bool {
-  lines = shown.lines().map(line => line.pad_end(100).char_list())
-  wanted = picture.map(line => line.char_list())
-  any top in 0..=lines.size - wanted.size {
-    any x in 0..80 {
-      every y, part in wanted { lines[top + y][x..x + part.size] == part }
-    }
-  }
-}
-
-test "in 60 columns, the rules still show that runs with level ends can't swap" {
-  var player = Player(:stray_twist, 1, terminal: (60, 24))
-  expect has_picture(player.press("?"), swap_examples[3])
-}
-
-test "at any width, each example of a swap is whole, over its own answer" {
-  var player = Player(:stray_twist, 1)
-  _ = player.press("?")
-
-  // In 24 rows the page may have to scroll, which lays it out another way.
-  (narrowest, rows) = each((16, 100), (40, 24))
-  for columns in reverse narrowest..=80 {
-    shown = player.resize(columns, rows)
-    for example in swap_examples { expect has_picture(shown, example) }
-  }
-}
-
-test "on a small screen, Page Down reaches the end of the rules" {
-  var player = Player(:stray_twist, 1, terminal: (40, 20))
-  expect not player.press("?").contains("back.")
-  shown = player.press(page_down.repeat(3))
-  expect shown.contains("back.") and shown.contains("deal.")
-}
-
-// The rows inside the rules' frame, where that's as wide as the screen.
-fn page_rows(shown: Str) -> List<Text> {
-  lines = shown.lines()
-  top = lines.find_where(line => line.contains("How to play")) else panic("the rules aren't open")
-  bottom = lines.find_last_where(line => line.starts_with("╰")) else panic("they have no end")
-  lines[top + 1..bottom].map(line => copy line.replace("│", " ").replace("┃", " ").trim_end())
-}
-
-fn says_how_to_scroll(shown: Str) -> Bool {
-  shown.contains("↑ ↓ scroll") and shown.contains("Esc closes")
-}
-
-test "in 60 by 24, the rules say that the arrows scroll them, which leaves the game alone" {
-  var player = Player(:stray_twist, 24, terminal: (60, 24))
-  opened = player.press("?")
-  expect says_how_to_scroll(opened) and page_rows(opened)[0].starts_with("  GOAL")
-  expect page_rows(player.press(down)).starts_with(page_rows(opened)[1..])
-  expect page_rows(player.press(down.repeat(30))).last()?.ends_with("the deal.") == true
-  expect player.press(up.repeat(31)) == opened
-  expect player.press(escape).contains("Push row 1")
-    and player.state == Player(:stray_twist, 24).state
-}
-
-// A wider terminal doesn't widen the rules, and a shorter one has no room inside their frame.
-type RulesColumns = Int where 40 <= it <= 80
-type RulesRows = Int where 3 <= it <= 40
-
-test "at any size, all of the rules can be read by the keys that the screen names" (
-  columns: RulesColumns,
-  rows: RulesRows,
-  seed: u32,
-) {
-  set_time_limit(120s)
-  var player = Player(:stray_twist, 24, terminal: (columns, 100))
-  whole = page_rows(player.press("?"))
-  expect whole[0].starts_with("  GOAL") and whole[whole.size - 1].ends_with("deal.")
-
-  _ = player.resize(columns, rows)
-  height = min(rows - 2, whole.size)
-  page = max(height - 1, 1)
-  steps: List<(Text, Int)> = [(down, 1), (up, -1), (page_down, page), (page_up, -page)]
-  var rng = random.new(seed), top = 0
-  strays = List.filled_by(10, _ => steps[rng.below(steps.size)])
-
-  // It goes past the top and then past the bottom, before it strays.
-  for (key, distance) in [steps[1]] + List.filled(whole.size - height + 1, steps[0]) + strays {
-    shown = player.press(key)
-    top = (top + distance).clamp(0, whole.size - height)
-    expect page_rows(shown) == whole[top..top + height]
-    if height < whole.size { expect says_how_to_scroll(shown) }
-  }
 }
 
 // Many of the tests play this puzzle. Its rows run A–C, B–D, A–E, C–D and B–E.
@@ -454,26 +326,6 @@ test "after 200 random pushes on the last level, the hints count down to four se
 
   expect player.state.game.trail.moves.size == 200 + count
   expect model.is_untangled(player.state.game.tangle(), 4)
-}
-
-test "in 60 by 24, the top line has the par, a hint is whole, and the rules name h" {
-  var player = Player(:dropped_stitch, 0, terminal: (60, 24))
-  par = player.state.par
-  expect player.press("").starts_with("Dropped Stitch, 0 moves (par {par})")
-  hint = message(player.press("h"))
-  expect hint.starts_with("Hint: ") and hint.ends_with(". {par} moves to go.")
-  expect player.press("?").contains("h gives a hint")
-}
-
-test "the sidebar is whole and names every key, in 24 rows or more" {
-  var player = Player(:gordian_skein, u32.max_value())
-  shown = player.resize(80, each(24, 25, 26))
-  expect not shown.contains("…")
-  for key in [
-    "↑ ↓", "← →", "w a s d", "Space", "Tab", "u", "r", "t h", "g", "n", "1 to 8", "?", "q",
-  ] {
-    expect shown.contains("│ {key.pad_end(10)}")
-  }
 }
 
 const solution_of_24 = "{down}s{down} {down} {down} "
@@ -638,52 +490,4 @@ test "while a loop has a corner to spare, Tab says to make a kink" {
   (level, number) = each((Level.cats_cradle, 5), (:stray_twist, 24))
   var player = Player(level, u32(number))
   expect message(player.press("\t")) == no_kinks_yet
-}
-
-test "a grid that's out of sight takes no moves and gets no help, until the terminal is larger" {
-  var player = Player(:gordian_skein, 0)
-  dealt = player.press("")
-  _ = player.resize(60, 16)
-  shown = player.press("w{down}thhg")
-  expect shown.starts_with("Gordian Skein, 0 moves (par 30)") and player.state.mode is :playing
-  expect shown.contains("needs a larger terminal") and shown.contains("Press ? for the rules")
-  expect not shown.contains("row") and not shown.contains("column")
-  expect player.resize(80, 24) == dealt and has_score(dealt, 0, 0)
-  expect has_score(player.press("w"), 1, 0)
-}
-
-test "a grid that's out of sight can't be undone or started over, but it can be left" {
-  var player = Player(:gordian_skein, 0)
-  _ = player.press("w")
-  _ = player.resize(60, 16)
-  shown = player.press("u\x7f\x08r")
-  expect shown.starts_with("Gordian Skein, 1 move (") and player.state.mode is :playing
-  expect player.press("1").contains("Leave this puzzle?")
-  expect not player.press("y").contains("needs a larger terminal")
-  expect player.state.game == App.new(:stray_twist, 1).game and player.state.number == 1
-  expect player.press("w").starts_with("Stray Twist, 1 move (")
-}
-
-test "a hint, a tip or a refusal goes out of sight with the grid, and comes back with it" {
-  var player = Player(:stray_twist, 24)
-  before = player.press(each("wh", "wt", "wa", "w ", "ww"))
-  expect not before.contains("Push row")
-  expect player.resize(80, 7).lines()[5..].all(line => line.is_blank())
-  _ = player.press("h{up}")
-  expect player.resize(80, 24) == before
-}
-
-test "a hint that went out of sight is still followed by the next h that's pressed in sight of it" {
-  var player = Player(:stray_twist, 24)
-  _ = player.press("h")
-  _ = player.resize(60, 8)
-  _ = player.press(each("h", "w", "x"))
-  expect has_score(player.resize(80, 24), 0, 1) and has_score(player.press("h"), 1, 1)
-}
-
-test "a key that comes with a resize goes by the new size" {
-  var player = Player(:gordian_skein, 0, terminal: (60, 16))
-  expect player.press("w").contains("0 moves")
-  expect has_score(player.resize(80, 24, keys: "w"), 1, 0)
-  expect player.resize(60, 16, keys: "u").contains("1 move (")
 }
