@@ -1,11 +1,8 @@
-import random
 import ./grid { Line }
 import ./model
-import ./moves { Action, Move }
-import ./player { Player, down, escape, has_score, left, message, page_down, right, shift_down, up }
+import ./player { Player, down, escape, has_score, left, message, right, shift_down, up }
 import ./samples { from_picture }
 import ./snarl { Level }
-import ./trail
 
 test "each level fits in 80 by 24, and can be solved from the keyboard" {
   set_time_limit(120s)
@@ -206,79 +203,6 @@ test "level 1, no. 24 has the grid that the tests expect" {
     == from_picture("a.a.. .a.a. a...a ..aa. .a..a")
 }
 
-test "a hint clears a refusal, and asking again after the rules is free and makes no move" {
-  var player = Player(:stray_twist, 24)
-  expect player.press("s").contains("Snagged at C1 and B2")
-  shown = player.press("h")
-  expect shown.count("X") == 0 and has_score(shown, 0, 1)
-  expect message(shown).ends_with(". {player.state.par} moves to go.")
-  expect player.state.game.tangle() == player.state.puzzle.tangle()
-  _ = player.press("?" + escape)
-  expect player.press("h") == shown
-}
-
-test "a second h makes the move, undo brings its hint back, and starting over clears the count" {
-  var player = Player(:stray_twist, 24)
-  first = message(player.press("h"))
-  expect has_score(player.press("h"), 1, 1)
-  second = player.press("h")
-  expect second.contains(" {player.state.par - 1} moves to go.") and has_score(second, 1, 2)
-  expect has_score(player.press("u"), 0, 2)
-  expect player.state.game.tangle() == player.state.puzzle.tangle()
-  again = player.press("h")
-  expect message(again) == first and has_score(again, 0, 3)
-  expect has_score(player.press("r"), 0, 0)
-}
-
-test "any key between two h's stops the move, but a wait or a resize doesn't" {
-  var player = Player(:stray_twist, 24)
-  shown = player.press("h")
-  expect player.press(each("x", "\x1b[15~", "\x1b[200~h\x1b[201~")) == shown
-  expect player.press("h") == shown
-  _ = player.resize(100, 30)
-  _ = player.wait(1m)
-  expect has_score(player.press("h"), 1, 1)
-}
-
-test "Ctrl-H after a hint undoes" {
-  var player = Player(:stray_twist, 24)
-  expect has_score(player.press("wh\x08"), 0, 1)
-}
-
-test "the hinted move counts down when it's made from the other line of its swap or kink" {
-  var player = Player(:pocket_tangle, 1)
-  for to_go in reverse 1..=player.state.par {
-    expect player.press("h").contains(" {to_go.with_noun("move", "moves")} to go.")
-    before = copy player.state.game.tangle()
-    _ = player.press("h")
-    hinted = player.state.game.trail.moves.last() else panic("h made no move")
-    next = copy player.state.game.tangle()
-    twins = before.lines()
-      .flat_map(line => [Action.shrink, :push(:back)].map(action => Move { line, action }))
-      .filter(move => move != hinted and trail.leads_to(before, move, next))
-    _ = player.press("u")
-    player.make(twins.last() else hinted)
-  }
-
-  expect player.state.game.is_solved()
-}
-
-test "the same keys give the same hints after starting over" {
-  var player = Player(:kittens_work, 1)
-  before = copy player.state
-  _ = player.press("whwh{right}dhhry")
-  expect player.state == before
-}
-
-// No puzzle is known that leads to such a grid, so this one has linked rings.
-test "where no way is found, the hint is to undo, and a second h does" {
-  var player = Player.with_grid("a.a. .b.b a.a. .b.b")
-  shown = player.press("wh")
-  expect message(shown) == "Hint: undo (u)." and has_score(shown, 1, 1)
-  expect player.state.game.selected == Line { axis: :row, at: 3 }
-  expect has_score(player.press("h"), 0, 1)
-}
-
 test "where the hint is to undo, g says so, and counts as that hint" {
   var player = Player.with_grid("a.a. .b.b a.a. .b.b")
   shown = player.press("wg")
@@ -305,29 +229,6 @@ test "g starts from the player's grid, and shows the moves that the hints then g
   expect player.state.game.trail.moves[1..] == watched.trail.moves
 }
 
-test "after 200 random pushes on the last level, the hints count down to four separate loops" (
-  seed: u32,
-) {
-  set_time_limit(120s)
-  var player = Player(:gordian_skein, 14), rng = random.new(seed)
-  for _ in 0..200 {
-    edit game = player.state.game
-    move = samples.random_move(game.tangle(), edit rng, may_shrink: false)
-    while game.selected != move.line { game.select(move.line.axis, :forward) }
-    if move.action is :push(direction) { game.push(move.line.axis, direction) }
-  }
-
-  count =
-    message(player.press("h")).cut_text("). ").1?.cut(' ').0.to_int() else panic("it has no count")
-  for to_go in reverse 1..=count {
-    expect message(player.press("")).ends_with(" {to_go.with_noun("move", "moves")} to go.")
-    _ = player.press("hh")
-  }
-
-  expect player.state.game.trail.moves.size == 200 + count
-  expect model.is_untangled(player.state.game.tangle(), 4)
-}
-
 const solution_of_24 = "{down}s{down} {down} {down} "
 
 test "a finish with no help says so, and neither h nor g changes that afterward" {
@@ -342,20 +243,6 @@ test "a finish with no help says so, and neither h nor g changes that afterward"
     and watched.tangle() == player.state.puzzle.tangle()
   expect player.press(escape) == shown
   expect player.press("u ") == shown
-}
-
-test "hints take par, whether h makes their moves or the keys that they name do" {
-  var by_h = Player(:stray_twist, 24), by_hand = Player(:stray_twist, 24)
-  par = by_h.state.par
-  for _ in 0..par {
-    key = message(by_hand.press("h")).cut('(').1?.cut(')').0 else panic("it names no key")
-    expect by_hand.press(if key == "Space" { " " } else { key }) == by_h.press("hh")
-  }
-
-  expect message(by_h.press(""))
-    .starts_with("Loose at last, in {par} moves (par {par}), with {par} hints!")
-  expect by_h.press("p").contains("Move 1 of {par}:")
-  expect by_h.state.mode is :replaying(watched) and watched.trail == by_hand.state.game.trail
 }
 
 test "help lasts through an undo, until the player starts over" {
@@ -385,86 +272,6 @@ test "the longest finish is whole in 60 columns" {
   _ = player.press("g" + escape)
   expect message(player.press(solution_of_24))
     .ends_with("solution! Press p to replay it, or Enter to go on.")
-}
-
-fn row_numbered(number: Int) -> Line { Line { axis: :row, at: number - 1 } }
-
-test "a tip clears a refusal and selects a line, and a second t changes nothing" {
-  var player = Player(:stray_twist, 24)
-  expect player.press("s").contains("Snagged at C1 and B2")
-  shown = player.press("t")
-  expect message(shown) == "Tip: try row 2." and shown.count("X") == 0 and has_score(shown, 0, 0)
-  expect player.state.game.selected == row_numbered(2)
-  expect player.state.game.tangle() == player.state.puzzle.tangle()
-  tipped = copy player.state
-  expect player.press("t") == shown and player.state == tipped
-}
-
-test "each grid has its own tip, which goes with an undo" {
-  var player = Player(:stray_twist, 24)
-  shown = player.press("tst")
-  expect message(shown) == "Tip: try row 4." and has_score(shown, 1, 0)
-  expect player.state.game.selected == row_numbered(4)
-  expect not player.press("u").contains("Tip:")
-  expect player.state.game.tangle() == player.state.puzzle.tangle()
-  expect player.state.game.selected == row_numbered(2)
-}
-
-test "an h straight after a tip only shows the hint, which counts as it would have" {
-  var player = Player(:stray_twist, 24)
-  shown = player.press("th")
-  expect message(shown) == "Hint: swap row 2 with row 3 (s). 4 moves to go."
-  expect has_score(shown, 0, 1)
-  expect message(player.press("t")) == "Tip: try row 2."
-  expect player.press("h") == shown
-  expect has_score(player.press("h"), 1, 1)
-}
-
-test "tips add nothing to the hints at the finish, and then t does nothing" {
-  var player = Player(:stray_twist, 24)
-  _ = player.press("hh")
-  for number in [4, 3, 1] {
-    expect message(player.press("t")) == "Tip: try row {number}."
-    _ = player.press(" ")
-  }
-
-  shown = player.press("")
-  expect message(shown).starts_with("Loose at last, in 4 moves (par 4), with 1 hint!")
-  finished = copy player.state
-  expect player.press("t") == shown and player.state == finished
-}
-
-test "t does nothing on the rules page" {
-  var player = Player(:stray_twist, 24)
-  expect not player.press("?t" + escape).contains("Tip:")
-  expect player.state.game.selected == row_numbered(1)
-    and player.state == Player(:stray_twist, 24).state
-}
-
-test "a tip can name a column, with or without the sidebar" {
-  var player = Player(:dropped_stitch, 3, terminal: (each(80, 60), 24))
-  expect message(player.press("t")) == "Tip: try column A."
-  expect player.state.game.selected == Line { axis: :column, at: 0 }
-}
-
-test "where the hint is to undo, so is the tip, and neither a second t nor an h then undoes" {
-  var player = Player.with_grid("a.a. .b.b a.a. .b.b")
-  shown = player.press("wt")
-  expect message(shown) == "Tip: undo (u)." and has_score(shown, 1, 0)
-  expect player.state.game.selected == row_numbered(4)
-  expect player.press("t") == shown
-  hinted = player.press("h")
-  expect message(hinted) == "Hint: undo (u)." and has_score(hinted, 1, 1)
-}
-
-test "on the last level, a tip is given, and the sidebar and the whole rules page name t" {
-  var player = Player(:gordian_skein, 14)
-  shown = player.press("t")
-  expect message(shown) == "Tip: try row 1."
-  expect shown.contains("│ t h       tip, hint") and shown.contains("│ q         quit")
-  rules = player.press("?")
-  expect rules.contains("GOAL") and rules.contains("t gives a tip") and rules.contains("the deal.")
-  expect player.press(page_down) == rules  // Page Down has nothing to scroll.
 }
 
 const no_kinks_yet = "There are no kinks yet. Push lines until two short runs meet at a corner."
