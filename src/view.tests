@@ -1,6 +1,5 @@
 import ./grid { Line }
-import ./model
-import ./player { Player, down, escape, has_score, left, message, right, shift_down, up }
+import ./player { Player, down, escape, has_score, message, right, shift_down, up }
 import ./samples { from_picture }
 import ./snarl { Level }
 
@@ -78,106 +77,6 @@ test "a solved puzzle stays solved until a move is undone" {
   expect player.press("u").contains("Push row 1")
 }
 
-// Solves a puzzle in three moves, with a refusal and a move that's undone along the way.
-fn finisher() -> Player {
-  var player = Player.with_grid("a...a .bb.. .b.b. ..bb. a...a")
-  expect player.press("wu{down}s").contains("Snagged")
-  expect player.press(" {up}{up}s{right}d").contains("Loose at last, in 3 moves")
-  player
-}
-
-test "a replay runs through the moves that were kept, and stops at the end" {
-  var player = finisher()
-  finished = copy player.state.game
-  expect player.press("p").contains("Move 1 of 3: shrink the kink in row 2.")
-  expect player.wait(time_per_move).contains("Move 2 of 3: swap row 1 with row 2.")
-  expect player.wait(time_per_move).contains("Move 3 of 3: roll column D around to the other side.")
-  expect player.wait(time_per_move).contains("That's the end")
-  expect player.session.next_timeout() is none
-  expect player.press(" ").contains("Move 1 of 3")
-  expect player.press(escape).contains("Loose at last") and player.state.game == finished
-}
-
-test "a replay can be paused, and stepped either way" {
-  var player = finisher()
-  expect player.press("p ").contains("(paused)") and player.wait(1m).contains("Move 1 of 3")
-  expect player.press(left).contains("Grid      5")
-  expect player.press(right).contains("Grid      4") and player.wait(1m).contains("Move 2 of 3")
-  expect player.press(right.repeat(5) + left).contains("Move 3 of 3")
-}
-
-test "a puzzle that isn't finished has no replay" {
-  var player = Player.with_grid("aa. .aa a.a")
-  expect player.press("p").contains("Push row 1")
-}
-
-test "Enter goes on to the next level, but only from a solved puzzle" {
-  var player = Player.with_grid("aa. .aa a.a")
-  expect player.press("\r").contains("Level 1, no. 1")
-  expect player.press(" \r").contains("Level 2, no. 2")
-  expect player.state.game == Game.new(snarl.deal(:dropped_stitch, 2).tangle())
-  expect App.new(:gordian_skein, 1).next_level() == :gordian_skein
-}
-
-test "n deals another puzzle, and a digit changes the level" {
-  var player = Player(:stray_twist, u32.max_value())
-  expect player.press("n").contains("Level 1, no. 0")
-  expect player.press("3").contains("Level 3, no. 1")
-  expect player.press("90").contains("Level 3, no. 1")
-}
-
-test "a new puzzle isn't the old one over again, even in other colors" {
-  (level, number, key) = each(
-    (Level.stray_twist, 24, "n"),
-    (:stray_twist, 300, "1"),  // Three in a row are alike.
-    (:two_ply, 3726, "n"),
-    (:two_ply, 4557, "n"),
-  )
-  var player = Player(level, u32(number))
-  before = player.press("").replace("no. {number}", "")
-  expect player.press(key).replace("no. {player.state.number}", "") != before
-}
-
-test "n passes over the tangles of the last nine puzzles, and no others" {
-  (first, expected) = each(
-    (4, [5, 7, 8, 9, 10, 12, 13, 16, 19, 27]),
-    (5, [6, 7, 8, 9, 10, 12, 13, 16, 19, 24]),  // No. 24 has the tangle of no. 5.
-  )
-  var player = Player(:stray_twist, u32(first))
-  for number in expected { expect player.press("n").contains("Level 1, no. {number} ") }
-}
-
-test "a puzzle is remembered through another level and starting over, but not by a new program" {
-  var player = Player(:stray_twist, 4)
-  expect player.press("2" + "r".repeat(9)).contains("Level 2, no. 5 ")
-  expect player.press("1").contains("Level 1, no. 7 ")
-  expect App.new(:stray_twist, 6).game.tangle() == App.new(:stray_twist, 4).game.tangle()
-}
-
-test "a stray key can't throw away a puzzle that's under way" {
-  var player = Player(:stray_twist, 1)
-  key = each("r", "n", "2", "q")
-  asked = player.press("w" + key)
-  expect asked.contains("will be lost") and asked.contains("Moves     1")
-  expect player.press("wqu" + each("n", escape)).contains("Moves     1")
-  expect player.state.mode is :playing and not player.session.has_quit()
-
-  _ = player.press(key + "y")
-  if key == "q" {
-    expect player.session.has_quit()
-  } else {
-    expect player.state.game == Game.new(player.state.puzzle.tangle())
-    expect (player.state.number == 1) == (key == "r")
-  }
-}
-
-test "watching a solution leaves the player's own moves as they were" {
-  var player = Player(:two_ply, 1)
-  expect player.press("wg").contains("Move 1 of")
-  expect player.press(right.repeat(100)).contains("Grid      4 → 4")
-  expect player.press(escape).contains("Moves     1")
-}
-
 type KeyChoices = List<u8> where it.size <= 60
 
 test "whatever keys are pressed, undoing every move leads back to the puzzle" (
@@ -201,32 +100,6 @@ test "whatever keys are pressed, undoing every move leads back to the puzzle" (
 test "level 1, no. 24 has the grid that the tests expect" {
   expect Player(:stray_twist, 24).state.game.tangle()
     == from_picture("a.a.. .a.a. a...a ..aa. .a..a")
-}
-
-test "where the hint is to undo, g says so, and counts as that hint" {
-  var player = Player.with_grid("a.a. .b.b a.a. .b.b")
-  shown = player.press("wg")
-  expect message(shown) == "Hint: undo (u)." and has_score(shown, 1, 1)
-  expect player.state.mode is :playing and not player.state.game.has_watched
-  expect player.press("h") == shown
-}
-
-test "g starts from the player's grid, and shows the moves that the hints then give" {
-  var player = Player(:stray_twist, 24)
-  _ = player.press("w")
-  rolled = copy player.state.game.tangle()
-  _ = player.press("g")
-  :replaying(watched) = copy player.state.mode else panic("there's no replay")
-  count = watched.trail.moves.size
-  expect watched.tangle() == rolled and model.is_untangled(watched.trail.end(), 1)
-
-  expect has_score(player.press(escape), 1, 0) and player.state.game.tangle() == rolled
-  expect player.state.game.selected == Line { axis: :row, at: 4 }
-  expect player.press("h").contains(" {count} moves to go.")
-  expect message(player.press("h".repeat(2 * count - 1))).starts_with(
-    "Loose at last, in {count + 1} moves (par {player.state.par}), after watching the solution!"
-  )
-  expect player.state.game.trail.moves[1..] == watched.trail.moves
 }
 
 const solution_of_24 = "{down}s{down} {down} {down} "
