@@ -1,20 +1,53 @@
+// Selecting, moving and undoing, and what a refusal or Tab says. Each of the view's other subjects
+// has a file of its own, such as view_hints.tests.
 import ./grid { Line }
-import ./player { Player, down, escape, has_score, message, right, shift_down, up }
+import ./player { Player, down, has_score, message, right, shift_down, up }
 import ./samples { from_picture }
 import ./snarl { Level }
 
-test "each level fits in 80 by 24, and can be solved from the keyboard" {
+const no_kinks_yet = "There are no kinks yet. Push lines until two short runs meet at a corner."
+const no_kinks_left = "No kinks are left. Push the loops apart until each is outside the others."
+
+// Many of the tests play this puzzle. Its rows run A–C, B–D, A–E, C–D and B–E.
+test "level 1, no. 24 has the grid that the tests expect" {
+  expect Player(:stray_twist, 24).state.game.tangle()
+    == from_picture("a.a.. .a.a. a...a ..aa. .a..a")
+}
+
+test "the prompt names the selected line and the keys that push it" {
+  var player = Player.with_grid("a..a .bb. .bb. a..a")
+  expect player.press("").contains("Push row 1 with w or s.")
+  expect player.press(right).contains("Push column D with a or d.")
+}
+
+test "Shift and an arrow pushes too" {
+  var player = Player.with_grid("a..a .bb. .bb. a..a")
+  expect player.press(shift_down).contains("Crossings 2")
+  expect player.state.game.selected == Line { axis: :row, at: 1 }
+}
+
+test "Backspace undoes on a terminal that sends it as Ctrl-H" {
+  var player = Player(:stray_twist, 1)
+  expect player.press("w\x08").contains("Moves     0")
+}
+
+type KeyChoices = List<u8> where it.size <= 60
+
+test "whatever keys are pressed, undoing every move leads back to the puzzle" (
+  choices: KeyChoices,
+) {
   set_time_limit(120s)
-  var player = Player(each(Level.all), 1)
-  solution = copy player.state.puzzle.solution.moves
-  for move in solution {
-    shown = player.press("")
-    expect shown.contains("A  ") and not shown.contains("…") and not shown.contains("Loose at last")
-    player.make(move)
+  var player = Player(:stray_twist, 1)
+  _ = player.frame()
+  for choice in choices {
+    events = player.session.active_events()
+    player.session.send_event(events[choice % events.size])
+    _ = player.wait(time_per_move)
   }
 
-  expect player.press("")
-    .contains("Loose at last, in {solution.size} moves (par {player.state.par}), with no help!")
+  var undone = copy player.state.game
+  while not undone.trail.moves.is_empty() { undone.undo() }
+  expect undone.tangle() == player.state.puzzle.tangle()
 }
 
 test "a refused swap marks the ends that interfere, and names them" {
@@ -52,103 +85,11 @@ test "a refusal names the kind of snag, and Tab says when there's no kink" {
   expect player.press("s").contains("their ends are level")
 }
 
-test "the prompt names the selected line and the keys that push it" {
-  var player = Player.with_grid("a..a .bb. .bb. a..a")
-  expect player.press("").contains("Push row 1 with w or s.")
-  expect player.press(right).contains("Push column D with a or d.")
+test "while a loop has a corner to spare, Tab says to make a kink" {
+  (level, number) = each((Level.cats_cradle, 5), (:stray_twist, 24))
+  var player = Player(level, u32(number))
+  expect message(player.press("\t")) == no_kinks_yet
 }
-
-test "Shift and an arrow pushes too" {
-  var player = Player.with_grid("a..a .bb. .bb. a..a")
-  expect player.press(shift_down).contains("Crossings 2")
-  expect player.state.game.selected == Line { axis: :row, at: 1 }
-}
-
-test "Backspace undoes on a terminal that sends it as Ctrl-H" {
-  var player = Player(:stray_twist, 1)
-  expect player.press("w\x08").contains("Moves     0")
-}
-
-test "a solved puzzle stays solved until a move is undone" {
-  var player = Player.with_grid("aa. .aa a.a")
-  expect player.press("{up}\t").contains("shrink its kink with Space")
-  expect player.press(" wasd ")
-    .contains("Loose at last, in 1 move (par {player.state.par}), with no help!")
-  expect player.press("u").contains("Push row 1")
-}
-
-type KeyChoices = List<u8> where it.size <= 60
-
-test "whatever keys are pressed, undoing every move leads back to the puzzle" (
-  choices: KeyChoices,
-) {
-  set_time_limit(120s)
-  var player = Player(:stray_twist, 1)
-  _ = player.frame()
-  for choice in choices {
-    events = player.session.active_events()
-    player.session.send_event(events[choice % events.size])
-    _ = player.wait(time_per_move)
-  }
-
-  var undone = copy player.state.game
-  while not undone.trail.moves.is_empty() { undone.undo() }
-  expect undone.tangle() == player.state.puzzle.tangle()
-}
-
-// Many of the tests play this puzzle. Its rows run A–C, B–D, A–E, C–D and B–E.
-test "level 1, no. 24 has the grid that the tests expect" {
-  expect Player(:stray_twist, 24).state.game.tangle()
-    == from_picture("a.a.. .a.a. a...a ..aa. .a..a")
-}
-
-const solution_of_24 = "{down}s{down} {down} {down} "
-
-test "a finish with no help says so, and neither h nor g changes that afterward" {
-  var player = Player(:stray_twist, 24)
-  par = player.state.par
-  shown = player.press(solution_of_24)
-  expect message(shown)
-    == "Loose at last, in 4 moves (par {par}), with no help! Press p to replay it, or Enter to go on."
-  expect player.press("h") == shown
-  expect player.press("g").contains("Move 1 of {par}:")
-  expect player.state.mode is :replaying(watched)
-    and watched.tangle() == player.state.puzzle.tangle()
-  expect player.press(escape) == shown
-  expect player.press("u ") == shown
-}
-
-test "help lasts through an undo, until the player starts over" {
-  (before, help) = each(
-    ("g{escape}r", "with no help"),
-    ("hr", "with no help"),
-    ("h", "with 1 hint"),
-    ("hhu", "with 1 hint"),
-    ("hhuh", "with 2 hints"),
-    ("wg{escape}u", "after watching the solution"),
-    ("g{escape}h", "after watching the solution"),
-    ("t", "with tips but no hints"),
-    ("tsu", "with tips but no hints"),
-    ("tr", "with no help"),
-    ("?t{escape}", "with no help"),
-    ("th", "with 1 hint"),
-    ("tg{escape}", "after watching the solution"),
-  )
-  var player = Player(:stray_twist, 24)
-  _ = player.press(before)
-  while player.state.game.selected != Line { axis: :row, at: 0 } { _ = player.press(down) }
-  expect message(player.press(solution_of_24)).contains("(par {player.state.par}), {help}! Press p")
-}
-
-test "the longest finish is whole in 60 columns" {
-  var player = Player(:stray_twist, 24, terminal: (60, 24))
-  _ = player.press("g" + escape)
-  expect message(player.press(solution_of_24))
-    .ends_with("solution! Press p to replay it, or Enter to go on.")
-}
-
-const no_kinks_yet = "There are no kinks yet. Push lines until two short runs meet at a corner."
-const no_kinks_left = "No kinks are left. Push the loops apart until each is outside the others."
 
 test "with one rectangle inside another, Tab says to part them, and an undo brings a kink back" {
   var player = Player(:cats_cradle, 5)
@@ -164,10 +105,4 @@ test "Tab says the same of rectangles that cross" {
   var player = Player(:two_ply, 0)
   shown = player.press("h".repeat(16) + "\t")
   expect message(shown) == no_kinks_left and shown.contains("Crossings 2 ")
-}
-
-test "while a loop has a corner to spare, Tab says to make a kink" {
-  (level, number) = each((Level.cats_cradle, 5), (:stray_twist, 24))
-  var player = Player(level, u32(number))
-  expect message(player.press("\t")) == no_kinks_yet
 }

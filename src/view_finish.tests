@@ -1,0 +1,71 @@
+// The finish, and what it says of the help that the player has had.
+import ./grid { Line }
+import ./player { Player, down, escape, message, up }
+import ./snarl { Level }
+
+const solution_of_24 = "{down}s{down} {down} {down} "
+
+test "each level fits in 80 by 24, and can be solved from the keyboard" {
+  set_time_limit(120s)
+  var player = Player(each(Level.all), 1)
+  solution = copy player.state.puzzle.solution.moves
+  for move in solution {
+    shown = player.press("")
+    expect shown.contains("A  ") and not shown.contains("…") and not shown.contains("Loose at last")
+    player.make(move)
+  }
+
+  expect player.press("")
+    .contains("Loose at last, in {solution.size} moves (par {player.state.par}), with no help!")
+}
+
+test "a solved puzzle stays solved until a move is undone" {
+  var player = Player.with_grid("aa. .aa a.a")
+  expect player.press("{up}\t").contains("shrink its kink with Space")
+  expect player.press(" wasd ")
+    .contains("Loose at last, in 1 move (par {player.state.par}), with no help!")
+  expect player.press("u").contains("Push row 1")
+}
+
+test "a finish with no help says so, and neither h nor g changes that afterward" {
+  var player = Player(:stray_twist, 24)
+  par = player.state.par
+  shown = player.press(solution_of_24)
+  expect message(shown)
+    == "Loose at last, in 4 moves (par {par}), with no help! Press p to replay it, or Enter to go on."
+  expect player.press("h") == shown
+  expect player.press("g").contains("Move 1 of {par}:")
+  expect player.state.mode is :replaying(watched)
+    and watched.tangle() == player.state.puzzle.tangle()
+  expect player.press(escape) == shown
+  expect player.press("u ") == shown
+}
+
+test "help lasts through an undo, until the player starts over" {
+  (before, help) = each(
+    ("g{escape}r", "with no help"),
+    ("hr", "with no help"),
+    ("h", "with 1 hint"),
+    ("hhu", "with 1 hint"),
+    ("hhuh", "with 2 hints"),
+    ("wg{escape}u", "after watching the solution"),
+    ("g{escape}h", "after watching the solution"),
+    ("t", "with tips but no hints"),
+    ("tsu", "with tips but no hints"),
+    ("tr", "with no help"),
+    ("?t{escape}", "with no help"),
+    ("th", "with 1 hint"),
+    ("tg{escape}", "after watching the solution"),
+  )
+  var player = Player(:stray_twist, 24)
+  _ = player.press(before)
+  while player.state.game.selected != Line { axis: :row, at: 0 } { _ = player.press(down) }
+  expect message(player.press(solution_of_24)).contains("(par {player.state.par}), {help}! Press p")
+}
+
+test "the longest finish is whole in 60 columns" {
+  var player = Player(:stray_twist, 24, terminal: (60, 24))
+  _ = player.press("g" + escape)
+  expect message(player.press(solution_of_24))
+    .ends_with("solution! Press p to replay it, or Enter to go on.")
+}
