@@ -69,6 +69,12 @@ test "a level that doesn't exist is refused" {
   expect main() == 2 and Stdout.out.is_empty()
 }
 
+test "so is a puzzle's number that's out of range" {
+  Env.arguments = ["--puzzle", each("4294967296", "-1")]
+  expect main() == 2 and Stdout.out.is_empty()
+  expect Log.lines == ["skein: --puzzle must be from 0 to 4294967295 (see --help)"]
+}
+
 test "on a terminal with 16 colors, no loop is bright red" {
   run_as_written()
   Env.vars["TERM"] = "linux"

@@ -1,6 +1,6 @@
 // The finish, and what it says of the help that the player has had.
 import ./grid { Line }
-import ./player { Player, down, escape, message, up }
+import ./player { Player, down, escape, has_score, message, up }
 import ./snarl { Level }
 
 const solution_of_24 = "{down}s{down} {down} {down} "
@@ -68,4 +68,12 @@ test "the longest finish is whole in 60 columns" {
   _ = player.press("g" + escape)
   expect message(player.press(solution_of_24))
     .ends_with("solution! Press p to replay it, or Enter to go on.")
+}
+
+test "the finish of the last level counts every hint, and Enter deals another with none" {
+  var player = Player(:gordian_skein, 0)
+  expect message(player.press("h".repeat(60)))
+    .starts_with("Loose at last, in 30 moves (par 30), with 30 hints!")
+  shown = player.press("\r")
+  expect shown.contains("Level 8, no. 1 ") and shown.contains("(par 37)") and has_score(shown, 0, 0)
 }

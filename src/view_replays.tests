@@ -63,6 +63,16 @@ test "g starts from the player's grid, and shows the moves that the hints then g
   expect player.state.game.trail.moves[1..] == watched.trail.moves
 }
 
+test "saying no to quitting ends a replay, which still counts as watched" {
+  var player = Player(:stray_twist, 24)
+  expect player.press("wgq").contains("Quit?")
+  shown = player.press("n")
+  expect player.state.mode is :playing and has_score(shown, 1, 0)
+  expect message(shown) == "Push row 5 with w or s."
+  expect message(player.press("h".repeat(8)))
+    .starts_with("Loose at last, in 5 moves (par 4), after watching the solution!")
+}
+
 test "where the hint is to undo, g says so, and counts as that hint" {
   var player = Player.with_grid("a.a. .b.b a.a. .b.b")
   shown = player.press("wg")

@@ -79,6 +79,12 @@ test "in 60 by 24, the rules say that the arrows scroll them, which leaves the g
     and player.state == Player(:stray_twist, 24).state
 }
 
+test "the rules open at the top, wherever they were left" {
+  var player = Player(:stray_twist, 24, terminal: (60, 24))
+  expect not player.press("?" + down.repeat(3)).contains("GOAL")
+  expect page_rows(player.press(escape + "?"))[0].starts_with("  GOAL")
+}
+
 // A wider terminal doesn't widen the rules, and a shorter one has no room inside their frame.
 type RulesColumns = Int where 40 <= it <= 80
 type RulesRows = Int where 3 <= it <= 40

@@ -1,6 +1,6 @@
 // Terminals of other sizes: the sidebar, the top line, and a grid that's out of sight.
 import ./app { App }
-import ./player { Player, down, has_score, message, up }
+import ./player { Player, down, escape, has_score, message, up }
 
 test "a screen of any size can be drawn" (columns: u8, rows: u8) {
   var player = Player.with_grid("aa. .aa a.a")
@@ -42,6 +42,31 @@ test "a terminal that's too small for the grid is told so" {
   expect player.press("").contains("needs a larger terminal")
 }
 
+test "the largest grid needs 35 by 20, or 72 by 19 beside the sidebar" {
+  (terminal, fits) = each(
+    ((35, 20), true),
+    ((72, 19), true),
+    ((34, 20), false),
+    ((35, 19), false),
+    ((71, 19), false),
+    ((72, 18), false),
+  )
+  var player = Player(:gordian_skein, 0, terminal)
+  shown = player.press("")
+  expect shown.contains("A B C D") == fits
+  expect shown.contains("This puzzle needs a larger") == not fits
+}
+
+test "a grid that has shrunk needs the room that it was dealt with" {
+  var player = Player(:cats_cradle, 5)
+  expect player.press("h".repeat(28)).contains("Grid      6 ")
+  expect player.resize(60, 14).contains("needs a larger terminal")
+  _ = player.press("hh")
+  shown = player.resize(60, 15)
+  expect shown.starts_with("Cat's Cradle, 14 moves (par 15)") and shown.contains("A  B  C")
+  expect message(shown, rows: 15) == "Push column F with a or d."
+}
+
 test "a grid that's out of sight takes no moves and gets no help, until the terminal is larger" {
   var player = Player(:gordian_skein, 0)
   dealt = player.press("")
@@ -64,6 +89,25 @@ test "a grid that's out of sight can't be undone or started over, but it can be 
   expect not player.press("y").contains("needs a larger terminal")
   expect player.state.game == App.new(:stray_twist, 1).game and player.state.number == 1
   expect player.press("w").starts_with("Stray Twist, 1 move (")
+}
+
+test "a question is still asked once the grid is out of sight, and yes still answers it" {
+  var player = Player(:gordian_skein, 0)
+  _ = player.press("wr")
+  expect player.resize(60, 16).contains("Start over?")
+  expect player.press("y").starts_with("Gordian Skein, 0 moves (par 30)")
+}
+
+test "a finished grid that's out of sight keeps its finish, and p and Enter work" {
+  var player = Player(:gordian_skein, 0)
+  _ = player.press("h".repeat(60))
+  _ = player.resize(60, 16)
+  shown = player.press("ugr")
+  expect shown.starts_with("Gordian Skein, 30 moves (par 30)")
+  expect message(shown, rows: 16).starts_with("Loose at last")
+  expect message(player.press("p"), rows: 16)
+    == "Move 1 of 30: roll column A around to the other side."
+  expect player.press(escape + "\r").starts_with("Gordian Skein, 0 moves (par 37)")
 }
 
 test "a hint, a tip or a refusal goes out of sight with the grid, and comes back with it" {
