@@ -57,10 +57,12 @@ fn Pair.resize(edit self, terminal: (Int, Int)) {
   @compare()
 }
 
+fn Pair.screen(edit self) -> Text {
+  @session.render((edit provider) => with ui.View = edit provider { view.show(edit @state) }).text()
+}
+
 fn Pair.compare(edit self) {
-  frame =
-    @session.render((edit provider) => with ui.View = edit provider { view.show(edit @state) })
-  shown = frame.text()
+  shown = @screen()
   expect @session.has_quit() == @expected.has_quit
   expect @state.game.trail.moves == @expected.kept and @state.game.selected == @expected.selected
   expect samples.cells_of(@state.game.tangle()) == @expected.cells
@@ -288,9 +290,11 @@ test "so do random keys in a terminal that keeps changing size" (
   }
 }
 
-test "so do keys that snag at both I1 and I13, whose names begin alike" {
-  var pair = Pair.new(:stray_twist, 556724667)
-  pair.wander(0, 100)
+test "so does a push that snags at both I1 and I13, whose names begin alike" {
+  var pair = Pair.new(:birds_nest, 50)
+  pair.send(:arrow(:column, :forward))
+  pair.send(:shift_arrow(:column, :back))
+  expect pair.screen().contains("Snagged at I1, I13, H1 and H13:")
 }
 
 test "so do the keys that solve a puzzle, and random ones after them" (
