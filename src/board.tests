@@ -1,6 +1,6 @@
 import ./loops
 import ./model
-import ./samples { from_picture }
+import ./samples { from_picture, linked_rings }
 
 // The lines of a frame that's just large enough for the grid.
 fn drawn(tangle: Grid, spacing: Spacing, marks: Marks = Marks {}) -> List<Text> {
@@ -40,7 +40,7 @@ test "ends that interfere are marked in a way that needs no color" {
     interfering: [Cell { row: 1, column: 3 }, Cell { row: 2, column: 2 }],
   }
 
-  expect drawn(from_picture("a.a. .b.b a.a. .b.b"), compact, marks) == [
+  expect drawn(from_picture(linked_rings), compact, marks) == [
     "    A  B  C  D",
     " 1  ╭─────╮  ·",
     " 2  │  ╭──│──X",

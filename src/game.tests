@@ -1,10 +1,4 @@
-import ./samples { from_picture }
-
-fn row(at: Size) -> Line { Line { axis: :row, at } }
-
-fn column(at: Size) -> Line { Line { axis: :column, at } }
-
-const nested = "a..a .bb. .bb. a..a"
+import ./samples { column, from_picture, nested, row }
 
 test "the selection steps between lines, and goes around at the edge" {
   var game = Game.new(from_picture(nested))

@@ -1,11 +1,9 @@
-import ./samples { from_picture, picture }
-
-const nested = "a..a .bb. .bb. a..a"
+import ./samples { column, from_picture, nested, picture, row }
 
 test "a swap exchanges two lines, and the runs across them stretch to follow" {
   tangle = from_picture(nested)
-  expect tangle.swapped(Line { axis: :row, at: 0 }) == from_picture(".bb. a..a .bb. a..a")
-  expect tangle.swapped(Line { axis: :column, at: 2 }) == from_picture("a.a. .b.b .b.b a.a.")
+  expect tangle.swapped(row(0)) == from_picture(".bb. a..a .bb. a..a")
+  expect tangle.swapped(column(2)) == from_picture("a.a. .b.b .b.b a.a.")
 }
 
 test "a roll takes an edge line around to the other side" {
@@ -18,14 +16,14 @@ test "a roll takes an edge line around to the other side" {
 
 test "a kink is a corner between two short runs" {
   tangle = from_picture("aa. .aa a.a")
-  expect tangle.has_kink(Line { axis: :row, at: 0 })
-  expect tangle.has_kink(Line { axis: :column, at: 1 })
-  expect not tangle.has_kink(Line { axis: :row, at: 2 })
+  expect tangle.has_kink(row(0))
+  expect tangle.has_kink(column(1))
+  expect not tangle.has_kink(row(2))
 }
 
 test "a short run between long ones is slack, but isn't a kink" {
   tangle = from_picture("aa... ...bb ...bb .aa.. a.a..")
-  line = Line { axis: :row, at: 0 }
+  line = row(0)
   expect tangle.is_slack(line) and not tangle.has_kink(line)
 }
 

@@ -1,6 +1,5 @@
 import random
-import ./grid { Axis, Direction, Line }
-import ./samples { from_picture }
+import ./samples { column, from_picture, linked_rings, nested, push, row }
 import ./snarl { Level }
 
 test "the pars of numbers 0 to 19 total 4,000 at most, and none is longer than its snarl" {
@@ -42,10 +41,6 @@ test "as a player strays, each grid keeps its step, and the steps count down to 
   for (earlier, step) in given { expect guide.step_from(earlier) == step }
 }
 
-fn push(axis: Axis, at: Size, direction: Direction) -> Move {
-  Move { line: Line { axis, at }, action: :push(direction) }
-}
-
 fn trail_of(drawn: Str, made: [Move]) -> Trail {
   var played = Trail.new(from_picture(drawn))
   for move in made {
@@ -55,21 +50,19 @@ fn trail_of(drawn: Str, made: [Move]) -> Trail {
   played
 }
 
-const nested = "a..a .bb. .bb. a..a"
-
 test "a route's detour is left out, and a later route gives way to an earlier one" {
-  (down, up, finish) = (push(:row, 0, :forward), push(:row, 1, :back), push(:row, 0, :back))
+  (down, up, finish) = (push(row(0), :forward), push(row(1), :back), push(row(0), :back))
   var guide = Guide { steps: Map() }
   guide.learn(trail_of(nested, [down, up, finish]))
   expect guide.route_from(from_picture(nested))?.moves == [finish]
 
-  guide.learn(trail_of(nested, [push(:column, 0, :back)]))
+  guide.learn(trail_of(nested, [push(column(0), :back)]))
   expect guide.route_from(from_picture(nested))?.moves == [finish]
   expect guide.route_from(from_picture(".bb. a..a .bb. a..a"))?.moves == [up, finish]
 }
 
 test "nothing is learned where there's no way" {
-  rings = from_picture("a.a. .b.b a.a. .b.b")
+  rings = from_picture(linked_rings)
   var guide = Guide { steps: Map() }
   guide.explore(rings)
   expect guide.step_from(rings) is none and guide.route_from(rings) is none

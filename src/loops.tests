@@ -1,6 +1,6 @@
 import ./grid { Axis }
 import ./model
-import ./samples { from_picture }
+import ./samples { SmallSize, from_picture, nested, push }
 
 test "the plain loops are squares down the diagonal" {
   expect plain(2) == from_picture("aa.. aa.. ..bb ..bb")
@@ -19,7 +19,7 @@ test "a loop with a spare corner isn't plain, though nothing crosses" {
 }
 
 test "a loop inside another isn't separate, though nothing crosses" {
-  tangle = from_picture("a..a .bb. .bb. a..a")
+  tangle = from_picture(nested)
   expect crossing_count(tangle) == 0 and not is_untangled(tangle)
 }
 
@@ -29,8 +29,6 @@ test "rectangles that overlap aren't separate" {
     expect crossing_count(tangle) == crossings and not is_untangled(tangle)
   }
 }
-
-type SmallSize = Int where 2 <= it <= 9
 
 test "crossings are counted as a plain model counts them" (size: SmallSize, seed: u32) {
   tangle = samples.shuffled(size, seed)
@@ -45,7 +43,7 @@ test "pushed loops are untangled just when a plain model says so" (
 ) {
   var tangle = plain(count)
   for (axis, at) in pushes {
-    move = Move { line: Line { axis, at: at % tangle.size() }, action: :push(:forward) }
+    move = push(Line { axis, at: at % tangle.size() }, :forward)
     if moves.refusal(tangle, move) is none { tangle = moves.after(tangle, move) }
     expect is_untangled(tangle) == model.is_untangled(tangle, count)
   }

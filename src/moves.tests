@@ -1,52 +1,44 @@
 import ./model
-import ./samples { cells_of, from_picture, picture }
-
-fn push(axis: Axis, at: Size, direction: Direction) -> Move {
-  Move { line: Line { axis, at }, action: :push(direction) }
+import ./samples {
+  SmallSize, cells_of, column, from_picture, linked_rings, picture, push, row, shrink, trefoil,
 }
-
-fn shrink(axis: Axis, at: Size) -> Move { Move { line: Line { axis, at }, action: :shrink } }
 
 fn cell(row: Size, column: Size) -> Cell { Cell { row, column } }
 
-const linked_rings = "a.a. .b.b a.a. .b.b"
-const trefoil = "a.a.. .a.a. ..a.a a..a. .a..a"
-
 test "runs that overlap are refused, with the end of each that's inside the other" {
   tangle = from_picture(linked_rings)
-  expect refusal(tangle, push(:row, 0, :forward)) == :snagged(:overlap, [cell(0, 2), cell(1, 1)])
-  expect refusal(tangle, push(:column, 3, :back)) == :snagged(:overlap, [cell(1, 3), cell(2, 2)])
+  expect refusal(tangle, push(row(0), :forward)) == :snagged(:overlap, [cell(0, 2), cell(1, 1)])
+  expect refusal(tangle, push(column(3), :back)) == :snagged(:overlap, [cell(1, 3), cell(2, 2)])
 }
 
 test "runs with level ends are refused, with those ends" {
   tangle = from_picture("aa. a.a .aa")
-  expect refusal(tangle, push(:row, 0, :forward)) == :snagged(:level_ends, [cell(0, 0), cell(1, 0)])
+  expect refusal(tangle, push(row(0), :forward)) == :snagged(:level_ends, [cell(0, 0), cell(1, 0)])
 }
 
 test "a push off the edge is a roll, whatever the run at the other edge is like" {
-  expect picture(after(from_picture(linked_rings), push(:row, 0, :back))) == ".b.b a.a. .b.b a.a."
+  expect picture(after(from_picture(linked_rings), push(row(0), :back))) == ".b.b a.a. .b.b a.a."
 }
 
 test "a shrink is refused unless the run is part of a kink" {
   tangle = from_picture("aa... ...bb ...bb .aa.. a.a..")
-  expect refusal(tangle, shrink(:row, 0)) == :long_legs
-  expect refusal(tangle, shrink(:row, 1)) == :plain_loop
-  expect refusal(tangle, shrink(:row, 4)) == :long_run
-  expect refusal(tangle, shrink(:row, 3)) is none
+  expect refusal(tangle, shrink(row(0))) == :long_legs
+  expect refusal(tangle, shrink(row(1))) == :plain_loop
+  expect refusal(tangle, shrink(row(4))) == :long_run
+  expect refusal(tangle, shrink(row(3))) is none
 }
 
 fn every_move(size: Size) -> List<Move> {
   var all = List<Move>()
   for axis in Axis.all {
     for at in 0..size {
-      all.extend([push(axis, at, :back), push(axis, at, :forward), shrink(axis, at)])
+      line = Line { axis, at }
+      all.extend([push(line, :back), push(line, :forward), shrink(line)])
     }
   }
 
   all
 }
-
-type SmallSize = Int where 2 <= it <= 9
 
 test "every move agrees with the plain model" (size: SmallSize, seed: u32) {
   tangle = samples.shuffled(size, seed)

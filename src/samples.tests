@@ -1,8 +1,25 @@
-// Grids for the tests, and pictures of them.
+// Grids, lines and moves for the tests, and pictures of the grids.
 import random
-import ./grid { Grid }
+import ./grid { Direction, Grid, Line }
 import ./moves { Action, Move }
 import ./runs { Run }
+
+pub const nested = "a..a .bb. .bb. a..a"
+
+// Neither of these can be untangled.
+pub const linked_rings = "a.a. .b.b a.a. .b.b"
+pub const trefoil = "a.a.. .a.a. ..a.a a..a. .a..a"
+
+pub type SmallSize = Int where 2 <= it <= 9
+
+// These count from 0, as the code does, so `row(0)` is what the screen calls row 1.
+pub fn row(at: Size) -> Line { Line { axis: :row, at } }
+
+pub fn column(at: Size) -> Line { Line { axis: :column, at } }
+
+pub fn push(line: Line, direction: Direction) -> Move { Move { line, action: :push(direction) } }
+
+pub fn shrink(line: Line) -> Move { Move { line, action: :shrink } }
 
 // A picture has a word for each row, with a dot for an empty cell and a letter for a corner. The
 // letter names the loop: "aa.. aa.. ..bb ..bb" is two squares.

@@ -1,5 +1,5 @@
 import ./model
-import ./samples { cells_of, from_picture }
+import ./samples { cells_of, from_picture, linked_rings, nested, trefoil }
 import ./snarl { Level }
 
 // Makes the moves by the plain model of the rules.
@@ -26,12 +26,12 @@ test "a way is found from a deal, and from wherever random moves lead" (
 }
 
 test "a finished grid takes no moves, and a kink or a loop inside another takes one" {
-  (drawn, count) = each(("aa aa", 0), ("aa. .aa a.a", 1), ("a..a .bb. .bb. a..a", 1))
+  (drawn, count) = each(("aa aa", 0), ("aa. .aa a.a", 1), (nested, 1))
   expect solve(from_picture(drawn))?.moves.size == count
 }
 
 test "there's no way to loosen linked rings or a knot" {
-  expect solve(from_picture(each("a.a. .b.b a.a. .b.b", "a.a.. .a.a. ..a.a a..a. .a..a"))) is none
+  expect solve(from_picture(each(linked_rings, trefoil))) is none
 }
 
 test "nor a knot on the largest grid" {

@@ -1,12 +1,10 @@
-import ./grid { Line }
-import ./samples { from_picture }
+import ./samples { from_picture, nested, push, row }
 
-const top_row = Line { axis: :row, at: 0 }
-const roll = Move { line: top_row, action: :push(:back) }
-const swap_down = Move { line: top_row, action: :push(:forward) }
+const roll = push(row(0), :back)
+const swap_down = push(row(0), :forward)
 
 test "moves are recorded, and undone in turn" {
-  start = from_picture("a..a .bb. .bb. a..a")
+  start = from_picture(nested)
   var trail = Trail.new(start)
   trail.play(swap_down)
   trail.play(roll)

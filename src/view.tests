@@ -1,8 +1,7 @@
 // Selecting, moving and undoing, and what a refusal or Tab says. Each of the view's other subjects
 // has a file of its own, such as view_hints.tests.
-import ./grid { Line }
 import ./player { Player, down, has_score, message, right, shift_down, up }
-import ./samples { from_picture }
+import ./samples { from_picture, linked_rings, nested, row }
 import ./snarl { Level }
 
 const no_kinks_yet = "There are no kinks yet. Push lines until two short runs meet at a corner."
@@ -15,15 +14,15 @@ test "level 1, no. 24 has the grid that the tests expect" {
 }
 
 test "the prompt names the selected line and the keys that push it" {
-  var player = Player.with_grid("a..a .bb. .bb. a..a")
+  var player = Player.with_grid(nested)
   expect player.press("").contains("Push row 1 with w or s.")
   expect player.press(right).contains("Push column D with a or d.")
 }
 
 test "Shift and an arrow pushes too" {
-  var player = Player.with_grid("a..a .bb. .bb. a..a")
+  var player = Player.with_grid(nested)
   expect player.press(shift_down).contains("Crossings 2")
-  expect player.state.game.selected == Line { axis: :row, at: 1 }
+  expect player.state.game.selected == row(1)
 }
 
 test "Backspace undoes on a terminal that sends it as Ctrl-H" {
@@ -51,7 +50,7 @@ test "whatever keys are pressed, undoing every move leads back to the puzzle" (
 }
 
 test "a refused swap marks the ends that interfere, and names them" {
-  var player = Player.with_grid("a.a. .b.b a.a. .b.b")
+  var player = Player.with_grid(linked_rings)
   shown = player.press("s")
   expect shown.contains("Snagged at C1 and B2") and shown.count("X") == 2
   expect player.press(down).count("X") == 0
@@ -59,7 +58,7 @@ test "a refused swap marks the ends that interfere, and names them" {
 }
 
 test "all four ends of twin runs are shown" {
-  var player = Player.with_grid("a..a .bb. .bb. a..a")
+  var player = Player.with_grid(nested)
   shown = player.press("{down}s")
   expect shown.contains("Snagged at B2, C2, B3 and C3") and shown.count("X") == 4
 }
@@ -78,7 +77,7 @@ test "a key that does nothing says why" {
 }
 
 test "a refusal names the kind of snag, and Tab says when there's no kink" {
-  var player = Player.with_grid("a.a. .b.b a.a. .b.b")
+  var player = Player.with_grid(linked_rings)
   expect player.press("s").contains("each run has just one end inside")
   expect message(player.press("\t")) == no_kinks_left
   player = Player.with_grid("aa. a.a .aa")

@@ -1,6 +1,6 @@
 // The finish, and what it says of the help that the player has had.
-import ./grid { Line }
 import ./player { Player, down, escape, has_score, message, up }
+import ./samples { row }
 import ./snarl { Level }
 
 const solution_of_24 = "{down}s{down} {down} {down} "
@@ -59,7 +59,7 @@ test "help lasts through an undo, until the player starts over" {
   )
   var player = Player(:stray_twist, 24)
   _ = player.press(before)
-  while player.state.game.selected != Line { axis: :row, at: 0 } { _ = player.press(down) }
+  while player.state.game.selected != row(0) { _ = player.press(down) }
   expect message(player.press(solution_of_24)).contains("(par {player.state.par}), {help}! Press p")
 }
 

@@ -1,10 +1,9 @@
 // Hints: showing, following and counting them.
 import random
-import ./grid { Line }
 import ./model
 import ./moves { Action, Move }
 import ./player { Player, escape, has_score, message, right }
-import ./samples
+import ./samples { linked_rings, row }
 import ./trail
 
 test "a hint clears a refusal, and asking again after the rules is free and makes no move" {
@@ -73,10 +72,10 @@ test "the same keys give the same hints after starting over" {
 
 // No puzzle is known that leads to such a grid, so this one has linked rings.
 test "where no way is found, the hint is to undo, and a second h does" {
-  var player = Player.with_grid("a.a. .b.b a.a. .b.b")
+  var player = Player.with_grid(linked_rings)
   shown = player.press("wh")
   expect message(shown) == "Hint: undo (u)." and has_score(shown, 1, 1)
-  expect player.state.game.selected == Line { axis: :row, at: 3 }
+  expect player.state.game.selected == row(3)
   expect has_score(player.press("h"), 0, 1)
 }
 

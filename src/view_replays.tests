@@ -1,7 +1,7 @@
 // Replays, of the player's own moves with `p` and of the solution with `g`.
-import ./grid { Line }
 import ./model
 import ./player { Player, down, escape, has_score, left, message, right, up }
+import ./samples { linked_rings, row }
 
 const time_per_move = 700ms
 
@@ -55,7 +55,7 @@ test "g starts from the player's grid, and shows the moves that the hints then g
   expect watched.tangle() == rolled and model.is_untangled(watched.trail.end(), 1)
 
   expect has_score(player.press(escape), 1, 0) and player.state.game.tangle() == rolled
-  expect player.state.game.selected == Line { axis: :row, at: 4 }
+  expect player.state.game.selected == row(4)
   expect player.press("h").contains(" {count} moves to go.")
   expect message(player.press("h".repeat(2 * count - 1))).starts_with(
     "Loose at last, in {count + 1} moves (par {player.state.par}), after watching the solution!"
@@ -74,7 +74,7 @@ test "saying no to quitting ends a replay, which still counts as watched" {
 }
 
 test "where the hint is to undo, g says so, and counts as that hint" {
-  var player = Player.with_grid("a.a. .b.b a.a. .b.b")
+  var player = Player.with_grid(linked_rings)
   shown = player.press("wg")
   expect message(shown) == "Hint: undo (u)." and has_score(shown, 1, 1)
   expect player.state.mode is :playing and not player.state.game.has_watched

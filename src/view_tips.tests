@@ -1,15 +1,13 @@
 // Tips, and what they do to the hints around them.
-import ./grid { Line }
 import ./player { Player, escape, has_score, message, page_down }
-
-fn row_numbered(number: Int) -> Line { Line { axis: :row, at: number - 1 } }
+import ./samples { column, linked_rings, row }
 
 test "a tip clears a refusal and selects a line, and a second t changes nothing" {
   var player = Player(:stray_twist, 24)
   expect player.press("s").contains("Snagged at C1 and B2")
   shown = player.press("t")
   expect message(shown) == "Tip: try row 2." and shown.count("X") == 0 and has_score(shown, 0, 0)
-  expect player.state.game.selected == row_numbered(2)
+  expect player.state.game.selected == row(1)
   expect player.state.game.tangle() == player.state.puzzle.tangle()
   tipped = copy player.state
   expect player.press("t") == shown and player.state == tipped
@@ -19,10 +17,10 @@ test "each grid has its own tip, which goes with an undo" {
   var player = Player(:stray_twist, 24)
   shown = player.press("tst")
   expect message(shown) == "Tip: try row 4." and has_score(shown, 1, 0)
-  expect player.state.game.selected == row_numbered(4)
+  expect player.state.game.selected == row(3)
   expect not player.press("u").contains("Tip:")
   expect player.state.game.tangle() == player.state.puzzle.tangle()
-  expect player.state.game.selected == row_numbered(2)
+  expect player.state.game.selected == row(1)
 }
 
 test "an h straight after a tip only shows the hint, which counts as it would have" {
@@ -52,21 +50,20 @@ test "tips add nothing to the hints at the finish, and then t does nothing" {
 test "t does nothing on the rules page" {
   var player = Player(:stray_twist, 24)
   expect not player.press("?t" + escape).contains("Tip:")
-  expect player.state.game.selected == row_numbered(1)
-    and player.state == Player(:stray_twist, 24).state
+  expect player.state.game.selected == row(0) and player.state == Player(:stray_twist, 24).state
 }
 
 test "a tip can name a column, with or without the sidebar" {
   var player = Player(:dropped_stitch, 3, terminal: (each(80, 60), 24))
   expect message(player.press("t")) == "Tip: try column A."
-  expect player.state.game.selected == Line { axis: :column, at: 0 }
+  expect player.state.game.selected == column(0)
 }
 
 test "where the hint is to undo, so is the tip, and neither a second t nor an h then undoes" {
-  var player = Player.with_grid("a.a. .b.b a.a. .b.b")
+  var player = Player.with_grid(linked_rings)
   shown = player.press("wt")
   expect message(shown) == "Tip: undo (u)." and has_score(shown, 1, 0)
-  expect player.state.game.selected == row_numbered(4)
+  expect player.state.game.selected == row(3)
   expect player.press("t") == shown
   hinted = player.press("h")
   expect message(hinted) == "Hint: undo (u)." and has_score(hinted, 1, 1)
