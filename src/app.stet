@@ -1,5 +1,5 @@
 // The program's state: which puzzle is on the table, and how far the player has got with it.
-import ./game { Game }
+import ./game { Game, Help }
 import ./grid { Grid }
 import ./guide { Guide }
 import ./replay { Replay }
@@ -108,9 +108,8 @@ pub fn App.watch_solution(edit self) {
     @mode is :replaying(shown)
       and @guide.is_route(start, shown.trail)
       and shown.done == 0
-      and @game.hint_count == played.hint_count
-      and @game.has_watched == (played.has_watched or not played.is_solved())
-      and @game.has_had_tip == played.has_had_tip
+      and @game.help
+        == if played.is_solved() { played.help } else { Help { ..played.help, has_watched: true } }
   }
 
   @explore()
@@ -205,9 +204,7 @@ spec fn App.has_only_repeats_before(self, level: Level, number: u32) -> Bool {
 // Whether `next` is the state once the request has been carried out.
 pub spec fn follows_grant(before: App, request: Request, next: App) -> Bool {
   is_fresh = next.game.trail.positions == [next.puzzle.tangle()]
-    and next.game.hint_count == 0
-    and not next.game.has_watched
-    and not next.game.has_had_tip
+    and next.game.help == game.no_help()
     and next.guide == next.first_guide
     and next.mode is :playing
   match request {

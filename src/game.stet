@@ -24,20 +24,30 @@ pub type HintStage =
   | counted  // One was given, so asking again is free.
   | offered  // The last key asked for it, so asking again makes its move.
 
+// The help that the player has had since the deal, or since starting over.
+pub data Help {
+  hint_count: Size = 0,
+  // Whether a solution was shown while the puzzle was unfinished.
+  has_watched: Bool = false,
+  // A tip costs no hint, but it's still help.
+  has_had_tip: Bool = false,
+}
+
+// Claims use this and not `Help {}`, so that they check those defaults too.
+pub spec fn no_help() -> Help {
+  Help { hint_count: 0, has_watched: false, has_had_tip: false }
+}
+
 pub type Game {
   pub readonly trail: Trail,
   pub readonly selected: Line = Line { axis: :row, at: 0 },
   pub readonly notice: Notice? = none,
-  pub readonly hint_count: Size = 0,
+  pub readonly help: Help = Help {},
   pub readonly hint_stage: HintStage = :unasked,
-  // Whether a solution was shown while the puzzle was unfinished.
-  pub readonly has_watched: Bool = false,
-  // A tip costs no hint, but it's still help.
-  pub readonly has_had_tip: Bool = false,
 }
   claim @selected.at < @trail.end().size()
   // No hint is on the screen, or about to be followed, without having been counted.
-  claim @hint_stage is :unasked or @hint_count > 0
+  claim @hint_stage is :unasked or @help.hint_count > 0
   claim if @notice is some(:hint(_)) { @hint_stage is not :unasked }
   // The player is told to make a kink only while some loop has more than four corners, and that
   // none are left only while no loop has.
@@ -46,8 +56,7 @@ pub type Game {
 
 pub fn Game.new(take start: Grid) -> Game {
   claim result.trail.positions == [start] and result.notice is none
-  claim result.hint_count == 0 and result.hint_stage is :unasked and not result.has_watched
-  claim not result.has_had_tip
+  claim result.help == no_help() and result.hint_stage is :unasked
 
   Game { trail: Trail.new(start) }
 }
@@ -207,7 +216,7 @@ pub fn Game.show_hint(edit self, hint: Hint) {
   proved require fits(hint, @tangle())
   claim shows_hint(old self, hint, self) and @hint_stage is :counted
 
-  if @hint_stage is :unasked { @hint_count += 1 }
+  if @hint_stage is :unasked { @help.hint_count += 1 }
   if hint is :take_step(step) { @selected = step.move.line }
   @notice = :hint(hint)
   @hint_stage = :counted
@@ -226,7 +235,7 @@ pub fn Game.show_tip(edit self, hint: Hint) {
     :undo => @notice = :tip(:undo)
   }
 
-  @has_had_tip = true
+  @help.has_had_tip = true
   @pass_up_hint()
 }
 
@@ -239,9 +248,9 @@ pub fn Game.pass_up_hint(edit self) {
 }
 
 pub fn Game.note_watching(edit self) {
-  claim self == Game { ..old self, has_watched: true }
+  claim self == Game { ..old self, help: Help { ..old @help, has_watched: true } }
 
-  @has_watched = true
+  @help.has_watched = true
 }
 
 spec fn fits(hint: Hint, tangle: Grid) -> Bool {
@@ -260,19 +269,18 @@ pub spec fn follows_hint(before: Game, hint: Hint, next: Game) -> Bool {
       and next.notice is none
       and next.hint_stage is :unasked
       and next.trail.start() == before.trail.start()
-      and has_same_help(before, next)
+      and next.help == before.help
     :undo => follows_undo(before, next)
   }
 }
 
 // Showing a hint leaves the grid and the moves alone, and counts it once until the grid changes.
 pub spec fn shows_hint(before: Game, hint: Hint, next: Game) -> Bool {
+  cost = if before.hint_stage is :unasked { 1 } else { 0 }
   next.trail == before.trail
     and next.notice == :hint(hint)
     and next.selected == (if hint is :take_step(step) { step.move.line } else { before.selected })
-    and next.hint_count == before.hint_count + if before.hint_stage is :unasked { 1 } else { 0 }
-    and next.has_watched == before.has_watched
-    and next.has_had_tip == before.has_had_tip
+    and next.help == Help { ..before.help, hint_count: before.help.hint_count + cost }
 }
 
 // A tip leaves the grid, the moves and the count of hints alone. The next hint costs what it would
@@ -286,16 +294,8 @@ pub spec fn shows_tip(before: Game, hint: Hint, next: Game) -> Bool {
 
   says_where
     and next.trail == before.trail
-    and next.hint_count == before.hint_count
+    and next.help == Help { ..before.help, has_had_tip: true }
     and next.hint_stage == (if before.hint_stage is :unasked { :unasked } else { :counted })
-    and next.has_watched == before.has_watched
-    and next.has_had_tip
-}
-
-spec fn has_same_help(before: Game, next: Game) -> Bool {
-  next.hint_count == before.hint_count
-    and next.has_watched == before.has_watched
-    and next.has_had_tip == before.has_had_tip
 }
 
 // Whether `next` is the game after the player has tried that action on the selected line. If it's
@@ -308,7 +308,7 @@ pub spec fn follows_try(before: Game, action: Action, next: Game) -> Bool {
       and next.trail.positions == before.trail.positions + [moves.after(before.tangle(), move)]
       and next.notice is none
       and next.hint_stage is :unasked
-      and has_same_help(before, next)
+      and next.help == before.help
   }
 }
 
@@ -320,7 +320,7 @@ pub spec fn follows_undo(before: Game, next: Game) -> Bool {
     and next.selected == last.line
     and next.notice is none
     and next.hint_stage is :unasked
-    and has_same_help(before, next)
+    and next.help == before.help
 }
 
 // Undo takes the player back to just where they were: the grid, the selection and the moves before.

@@ -67,9 +67,9 @@ fn Pair.compare(edit self) {
   expect @state.game.trail.moves == @expected.kept and @state.game.selected == @expected.selected
   expect samples.cells_of(@state.game.tangle()) == @expected.cells
   expect @state.level == @expected.level and @state.number == @expected.number
-  expect @state.game.hint_count == @expected.hints
-  expect @state.game.has_watched == @expected.has_watched
-  expect @state.game.has_had_tip == @expected.has_had_tip
+  expect @state.game.help.hint_count == @expected.hints
+  expect @state.game.help.has_watched == @expected.has_watched
+  expect @state.game.help.has_had_tip == @expected.has_had_tip
   if @expected.has_quit { return }
   if @terminal != usual_terminal { return expect_at_any_size(shown, @expected, @terminal) }
 

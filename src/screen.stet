@@ -91,7 +91,7 @@ fn sidebar(state: App, scene: Scene, has_separators: Bool) {
     entry("Grid", faint, "{size} → {2 * state.level.loops}")
     entry("Crossings", faint, "{loops.crossing_count(scene.tangle)}")
     entry("Moves", faint, "{scene.move_count} (par {state.par})")
-    entry("Hints", faint, "{state.game.hint_count}")
+    entry("Hints", faint, "{state.game.help.hint_count}")
     if has_separators { ui.separator() }
     for (key, purpose) in scene.keys { entry(key, bold, purpose) }
   })

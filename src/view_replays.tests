@@ -77,6 +77,6 @@ test "where the hint is to undo, g says so, and counts as that hint" {
   var player = Player.with_grid(linked_rings)
   shown = player.press("wg")
   expect message(shown) == "Hint: undo (u)." and has_score(shown, 1, 1)
-  expect player.state.mode is :playing and not player.state.game.has_watched
+  expect player.state.mode is :playing and not player.state.game.help.has_watched
   expect player.press("h") == shown
 }

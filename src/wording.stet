@@ -1,6 +1,6 @@
 // What the program says about the rules and the moves.
 import ./board
-import ./game { Game, Notice }
+import ./game { Game, Help, Notice }
 import ./grid { Axis, Cell, Line }
 import ./guide { Hint }
 import ./moves { Action, Move, Refusal }
@@ -134,16 +134,15 @@ pub fn welcome(playing: Game) -> Text {
 
 pub fn finish(solved: Game, par: Size) -> Text {
   count = solved.trail.moves.size.with_noun("move", "moves")
-  "Loose at last, in {count} (par {par}), {help_had(solved)}! Press p to replay it, or Enter to go on."
+  "Loose at last, in {count} (par {par}), {help_had(solved.help)}! Press p to replay it, or Enter to go on."
 }
 
-fn help_had(solved: Game) -> Text {
-  claim (result == "with no help")
-    == (solved.hint_count == 0 and not solved.has_watched and not solved.has_had_tip)
+fn help_had(help: Help) -> Text {
+  claim (result == "with no help") == (help == game.no_help())
 
-  if solved.has_watched { return "after watching the solution" }
-  if solved.hint_count > 0 { return "with {solved.hint_count.with_noun("hint", "hints")}" }
-  if solved.has_had_tip { "with tips but no hints" } else { "with no help" }
+  if help.has_watched { return "after watching the solution" }
+  if help.hint_count > 0 { return "with {help.hint_count.with_noun("hint", "hints")}" }
+  if help.has_had_tip { "with tips but no hints" } else { "with no help" }
 }
 
 // Announces the next move of a replay.
