@@ -64,7 +64,7 @@ pub fn App.next_level(self) -> Level { Level.all.get(Int(@level) + 1) else @leve
 pub fn App.take_hint(edit self) {
   proved require not @game.is_solved()
   claim game.follows_hint(old @game, @guide.hint((old @game).tangle()), @game)
-  claim keeps_its_hints(old self, self) and @mode == old @mode
+  claim keeps_its_hints(old self, self) and keeps_its_deals(old self, self) and @mode == old @mode
   claim @has_looked_from((old @game).tangle())
 
   @explore()
@@ -75,7 +75,7 @@ pub fn App.take_hint(edit self) {
 pub fn App.take_tip(edit self) {
   proved require not @game.is_solved()
   claim game.shows_tip(old @game, @guide.hint((old @game).tangle()), @game)
-  claim keeps_its_hints(old self, self) and @mode == old @mode
+  claim keeps_its_hints(old self, self) and keeps_its_deals(old self, self) and @mode == old @mode
   claim @has_looked_from((old @game).tangle())
 
   @explore()
@@ -101,7 +101,8 @@ pub fn App.watch_solution(edit self) {
   spec played = old @game
   spec start = if played.is_solved() { (old @puzzle).tangle() } else { played.tangle() }
   claim @game.trail == played.trail and @game.selected == played.selected
-  claim keeps_its_hints(old self, self) and @has_looked_from(start)
+  claim keeps_its_hints(old self, self) and keeps_its_deals(old self, self)
+  claim @has_looked_from(start)
   claim if @guide.moves_to_go(start) is none {
     @mode == old @mode and game.shows_hint(played, :undo, @game) and @game.hint_stage is :counted
   } else {
@@ -122,7 +123,7 @@ pub fn App.watch_solution(edit self) {
 
 // Looks for a way on from the player's grid, unless one is known.
 fn App.explore(edit self) {
-  claim keeps_its_hints(old self, self)
+  claim keeps_its_hints(old self, self) and keeps_its_deals(old self, self)
   claim @game == old @game and @mode == old @mode and @has_looked_from(@game.tangle())
 
   if @guide.moves_to_go(@game.tangle()) is not none { return }
@@ -131,12 +132,16 @@ fn App.explore(edit self) {
   @guide = Frozen.of(wider)
 }
 
-// Whether it's the same puzzle, and every grid that had a hinted move still has it.
+// Whether every grid that had a hinted move still has it.
 spec fn keeps_its_hints(before: App, next: App) -> Bool {
   guide.extends(before.guide.value, next.guide.value)
-    and next.puzzle == before.puzzle
-    and next.recent == before.recent
+}
+
+// Whether the puzzle, what the guide knew at its deal, and the recent deals are as they were.
+spec fn keeps_its_deals(before: App, next: App) -> Bool {
+  next.puzzle == before.puzzle
     and next.first_guide == before.first_guide
+    and next.recent == before.recent
 }
 
 // Whether a way is known from that grid, or else the search finds none.
