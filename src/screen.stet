@@ -2,7 +2,7 @@
 import extra/term_ui as ui
 import extra/tui { Run, Style }
 import ./app { App }
-import ./board { Marks }
+import ./board { Marks, Spacing }
 import ./grid { Grid }
 import ./loops
 import ./wording
@@ -27,14 +27,15 @@ const rules_border = 5
 const bold = Style { bold: true }
 const faint = Style { dim: true }
 
+pub data Message { text: Text, style: Style = Style {} }
+
 pub data Scene {
   tangle: Grid,
   marks: Marks,
   move_count: Size,
-  message: Text,
-  message_style: Style = Style {},
-  // What takes the message's place while the grid doesn't fit, if it's no use without one.
-  message_without_grid: Text? = none,
+  message: Message,
+  // What's said instead while the grid doesn't fit.
+  message_without_grid: Message,
   // Each is a key's name and what it does.
   keys: List<(Text, Text)>,
 }
@@ -54,13 +55,8 @@ pub fn draw(state: App, scene: Scene) -> Bool {
       is_grid_shown = yarn(state, scene)
     }
 
-    ui.column(height: :fixed(2), padding: (1, 0), () => {
-      if not is_grid_shown and scene.message_without_grid is some(message) {
-        ui.text(message)
-      } else {
-        ui.text(scene.message, style: scene.message_style)
-      }
-    })
+    message = if is_grid_shown { scene.message } else { scene.message_without_grid }
+    ui.column(height: :fixed(2), padding: (1, 0), () => ui.text(message.text, style: message.style))
   })
 
   is_grid_shown
@@ -71,7 +67,7 @@ fn yarn(state: App, scene: Scene) -> Bool {
   ui.with_size((columns, rows) => {
     // The spacing suits the grid at its largest, so that it can be seen to shrink.
     if board.spacing_for(state.level.size, columns, rows) is some(spacing) {
-      ui.canvas((edit frame) => board.draw(edit frame, scene.tangle, spacing, scene.marks))
+      draw_grid(scene, spacing)
       is_shown = true
     } else {
       ui.text("This puzzle needs a larger terminal. Any puzzle fits in 80 by 24.")
@@ -79,6 +75,13 @@ fn yarn(state: App, scene: Scene) -> Bool {
   })
 
   is_shown
+}
+
+// The claim on `view.show` takes a call of this to mean that the player can see the grid.
+fn draw_grid(scene: Scene, spacing: Spacing) {
+  claim ui.canvas called
+
+  ui.canvas((edit frame) => board.draw(edit frame, scene.tangle, spacing, scene.marks))
 }
 
 fn sidebar(state: App, scene: Scene, has_separators: Bool) {

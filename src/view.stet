@@ -6,7 +6,7 @@ import ./board { Marks }
 import ./game { Game }
 import ./grid { Axis, Direction }
 import ./replay { Replay }
-import ./screen { Scene }
+import ./screen { Message, Scene }
 import ./snarl { Level }
 import ./wording
 
@@ -60,7 +60,8 @@ pub fn show(edit state: App) {
   claim if old state.mode is :replaying(_) | :reading_rules { state.game == old state.game }
 
   // While the grid isn't drawn, the game stays as it is, unless the player leaves it or says yes.
-  claim ui.canvas called
+  // `screen.draw` calls `draw_grid` only when the grid fits.
+  claim screen.draw_grid called
     or App.with_new_puzzle called
     or (old state.mode is :confirming(_) and ui.is_pressed(:char('y')) returned true)
     or state.game == old state.game
@@ -80,27 +81,19 @@ pub fn show(edit state: App) {
   claim never uses App.grant except [App.request, confirmation_dialog]
   claim never uses Game.new except [App.grant]
 
+  is_grid_shown = screen.draw(state, current_scene(state))
   match state.mode {
-    :playing => show_game(edit state)
-    :replaying(shown) => {
-      _ = screen.draw(state, replay_scene(shown))
-      handle_replay(edit state.mode)
-    }
-    :confirming(request) => {
-      _ = screen.draw(state, game_scene(state.game, state.par))
-      confirmation_dialog(edit state, request)
-    }
-    :reading_rules => {
-      _ = screen.draw(state, game_scene(state.game, state.par))
-      rules_dialog(edit state)
-    }
+    :playing => handle_game(edit state, is_grid_shown)
+    :replaying(_) => handle_replay(edit state.mode)
+    :confirming(request) => confirmation_dialog(edit state, request)
+    :reading_rules => rules_dialog(edit state)
   }
 
   if ui.is_pressed(:char('q')) { state.request(:quit) }
   if state.has_quit { ui.quit() }
 }
 
-fn show_game(edit state: App) {
+fn handle_game(edit state: App, is_grid_shown: Bool) {
   claim if (old state.game).is_solved() { Game.push never called and Game.shrink never called }
 
   // `p` shows the player's own moves, once they've finished. Only `g` gives the solution away.
@@ -120,28 +113,73 @@ fn show_game(edit state: App) {
     if key == :char('p') { Replay.new called }
   }
 
-  is_grid_shown = screen.draw(state, game_scene(state.game, state.par))
-  if is_grid_shown and ui.is_pressed(:char('g')) { state.watch_solution() }
-  if state.game.is_solved() {
-    if ui.is_pressed(:char('p')) { state.mode = :replaying(Replay.new(state.game.trail)) }
-    if ui.is_pressed(:enter) { state.request(:deal(state.next_level())) }
-  } else if is_grid_shown {
+  if ui.is_pressed(:char('?')) { state.mode = :reading_rules }
+  if state.game.is_solved() and ui.is_pressed(:char('p')) {
+    state.mode = :replaying(Replay.new(state.game.trail))
+  }
+
+  if is_grid_shown { handle_keys_that_need_the_grid(edit state) }
+  handle_deals(edit state)
+}
+
+fn handle_keys_that_need_the_grid(edit state: App) {
+  if ui.is_pressed(:char('g')) { state.watch_solution() }
+  if not state.game.is_solved() {
     handle_hints(edit state)
     handle_moves(edit state.game)
   }
 
-  if is_grid_shown and (ui.is_pressed(:char('u')) or is_backspace_pressed()) { state.game.undo() }
-  if ui.is_pressed(:char('?')) { state.mode = :reading_rules }
-  if is_grid_shown and ui.is_pressed(:char('r')) { state.request(:restart) }
+  if ui.is_pressed(:char('u')) or is_backspace_pressed() { state.game.undo() }
+  if ui.is_pressed(:char('r')) { state.request(:restart) }
+}
+
+fn handle_hints(edit state: App) {
+  proved require not state.game.is_solved()
+
+  // Only an `h` that comes straight after the hint makes its move.
+  ui.intercept_keys(event => {
+    if event is not :key(:char('h'), :plain) { state.game.pass_up_hint() }
+    false
+  })
+
+  if ui.is_pressed(:char('t')) { state.take_tip() }
+  if ui.is_pressed(:char('h')) { state.take_hint() }
+}
+
+fn handle_moves(edit playing: Game) {
+  for heading in Heading.all {
+    if ui.is_pressed(heading.arrow) { playing.select(heading.axis, heading.direction) }
+    if ui.is_pressed(:char(heading.letter)) or ui.is_pressed(heading.arrow, mods: :shift) {
+      playing.push(heading.axis, heading.direction)
+    }
+  }
+
+  if ui.is_pressed(:char(' ')) { playing.shrink() }
+  if ui.is_pressed(:tab) { playing.select_next_kink() }
+}
+
+// Some terminals send Backspace as Ctrl-H.
+fn is_backspace_pressed() -> Bool {
+  ui.is_pressed(:backspace) or ui.is_pressed(:char('h'), mods: :ctrl)
+}
+
+fn handle_deals(edit state: App) {
+  if state.game.is_solved() and ui.is_pressed(:enter) { state.request(:deal(state.next_level())) }
   if ui.is_pressed(:char('n')) { state.request(:deal(state.level)) }
   for index, level in Level.all {
     if ui.is_pressed(:char(Char(u8('1' + index)))) { state.request(:deal(level)) }
   }
 }
 
-// Some terminals send Backspace as Ctrl-H.
-fn is_backspace_pressed() -> Bool {
-  ui.is_pressed(:backspace) or ui.is_pressed(:char('h'), mods: :ctrl)
+fn handle_replay(edit mode: Mode) {
+  if edit mode is :replaying(shown) {
+    if shown.is_running and ui.every("replay", time_per_move) { shown.advance() }
+    if ui.is_pressed(:char(' ')) { shown.toggle() }
+    if ui.is_pressed(:left) { shown.step(:back) }
+    if ui.is_pressed(:right) { shown.step(:forward) }
+  }
+
+  if ui.is_pressed(:escape) { mode = :playing }
 }
 
 fn confirmation_dialog(edit state: App, request: Request) {
@@ -180,10 +218,18 @@ fn rules_dialog(edit state: App) {
   })
 }
 
+fn current_scene(state: App) -> Scene {
+  if state.mode is :replaying(shown) {
+    replay_scene(shown)
+  } else {
+    game_scene(state.game, state.par)
+  }
+}
+
 fn game_scene(playing: Game, par: Size) -> Scene {
   claim result.tangle == playing.tangle() and result.move_count == playing.trail.moves.size
-  claim result.message.starts_with("Loose at last") == playing.is_solved()
-  claim if playing.is_solved() { result.message == wording.finish(playing, par) }
+  claim result.message.text.starts_with("Loose at last") == playing.is_solved()
+  claim if playing.is_solved() { result.message.text == wording.finish(playing, par) }
   claim result.marks.interfering == match playing.notice {
     some(:refused(:snagged(_, ends))) if not playing.is_solved() => ends
     else => []
@@ -197,19 +243,14 @@ fn playing_scene(playing: Game) -> Scene {
     tangle: playing.tangle(),
     marks: Marks { selected: playing.selected },
     move_count: playing.trail.moves.size,
-    message: wording.prompt(playing),
-    message_without_grid: wording.welcome(playing),
+    message: Message { text: wording.prompt(playing) },
+    message_without_grid: Message { text: wording.welcome(playing) },
     keys: playing_keys,
   }
 
   if playing.notice is some(notice) {
-    scene.message = wording.notice(notice, playing)
-    scene.message_style = if notice is :hint(_) | :tip(_) {
-      Style { bold: true }
-    } else {
-      Style { color: :red }
-    }
-
+    style = if notice is :hint(_) | :tip(_) { Style { bold: true } } else { Style { color: :red } }
+    scene.message = Message { text: wording.notice(notice, playing), style }
     if notice is :refused(:snagged(_, ends)) { scene.marks.interfering = ends }
   }
 
@@ -217,12 +258,13 @@ fn playing_scene(playing: Game) -> Scene {
 }
 
 fn solved_scene(solved: Game, par: Size) -> Scene {
+  finish = Message { text: wording.finish(solved, par), style: Style { color: :green, bold: true } }
   Scene {
     tangle: solved.tangle(),
     marks: Marks {},
     move_count: solved.trail.moves.size,
-    message: wording.finish(solved, par),
-    message_style: Style { color: :green, bold: true },
+    message: finish,
+    message_without_grid: finish,
     keys: solved_keys,
   }
 }
@@ -230,47 +272,13 @@ fn solved_scene(solved: Game, par: Size) -> Scene {
 fn replay_scene(shown: Replay) -> Scene {
   claim result.tangle == shown.trail.positions[shown.done] and result.move_count == shown.done
 
+  caption = Message { text: wording.caption(shown) }
   Scene {
     tangle: shown.tangle(),
     marks: Marks { selected: shown.next_move()?.line },
     move_count: shown.done,
-    message: wording.caption(shown),
+    message: caption,
+    message_without_grid: caption,
     keys: replay_keys,
   }
-}
-
-fn handle_moves(edit playing: Game) {
-  for heading in Heading.all {
-    if ui.is_pressed(heading.arrow) { playing.select(heading.axis, heading.direction) }
-    if ui.is_pressed(:char(heading.letter)) or ui.is_pressed(heading.arrow, mods: :shift) {
-      playing.push(heading.axis, heading.direction)
-    }
-  }
-
-  if ui.is_pressed(:char(' ')) { playing.shrink() }
-  if ui.is_pressed(:tab) { playing.select_next_kink() }
-}
-
-fn handle_hints(edit state: App) {
-  proved require not state.game.is_solved()
-
-  // Only an `h` that comes straight after the hint makes its move.
-  ui.intercept_keys(event => {
-    if event is not :key(:char('h'), :plain) { state.game.pass_up_hint() }
-    false
-  })
-
-  if ui.is_pressed(:char('t')) { state.take_tip() }
-  if ui.is_pressed(:char('h')) { state.take_hint() }
-}
-
-fn handle_replay(edit mode: Mode) {
-  if edit mode is :replaying(shown) {
-    if shown.is_running and ui.every("replay", time_per_move) { shown.advance() }
-    if ui.is_pressed(:char(' ')) { shown.toggle() }
-    if ui.is_pressed(:left) { shown.step(:back) }
-    if ui.is_pressed(:right) { shown.step(:forward) }
-  }
-
-  if ui.is_pressed(:escape) { mode = :playing }
 }
