@@ -1,5 +1,5 @@
 // How tangled a grid is, and what it looks like when it isn't.
-import ./grid { Direction, Grid, Line }
+import ./grid { Grid }
 import ./moves { Move }
 import ./runs { Run }
 
@@ -139,16 +139,15 @@ pub spec fn has_spare_corner(tangle: Grid) -> Bool {
 }
 
 // Only a shrink can make a loop plain.
-pub proof fn pushes_keep_a_spare_corner(tangle: Grid, line: Line, direction: Direction) {
-  spec move = Move { line, action: :push(direction) }
+pub proof fn pushes_keep_a_spare_corner(tangle: Grid, push: Move) {
+  require push.action is :push(_), moves.is_allowed(tangle, push), has_spare_corner(tangle)
+  claim has_spare_corner(moves.after(tangle, push))
 
-  require line.at < tangle.size(), moves.refusal(tangle, move) is none, has_spare_corner(tangle)
-
-  claim has_spare_corner(moves.after(tangle, move))
-
-  spec pushed = moves.after(tangle, move)
-  spec to = moves.landing(line, direction, tangle.size()).at
-  if tangle.rows.find_where(run => not is_side_of_rectangle(tangle, run)) is some(row) {
+  spec pushed = moves.after(tangle, push)
+  spec line = push.line
+  if push.action is :push(direction)
+      and tangle.rows.find_where(run => not is_side_of_rectangle(tangle, run)) is some(row) {
+    spec to = moves.landing(line, direction, tangle.size()).at
     if line.axis is :column {
       prove not is_side_of_rectangle(pushed, pushed.rows[row])
     } else if moves.is_roll(line, direction, tangle.size()) {

@@ -1,4 +1,4 @@
-import ./grid { Axis }
+import ./grid { Axis, Line }
 import ./model
 import ./samples { SmallSize, from_picture, nested, push }
 

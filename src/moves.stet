@@ -77,7 +77,7 @@ fn shrink_refusal(tangle: Grid, line: Line) -> Refusal? {
 
 // The grid after a move that's allowed.
 pub fn after(tangle: Grid, move: Move) -> Grid {
-  require move.line.at < tangle.size(), refusal(tangle, move) is none
+  proved require is_allowed(tangle, move)
   claim never panics
 
   line = move.line
@@ -150,7 +150,7 @@ pub proof fn a_swap_exchanges_two_lines(
   spec other = if direction is :back { line.at - 1 } else { line.at + 1 }
   spec move = Move { line, action: :push(direction) }
 
-  require line.at < tangle.size(), 0 <= other < tangle.size(), refusal(tangle, move) is none
+  require is_allowed(tangle, move), 0 <= other < tangle.size()
 
   spec was = if at == line.at { other } else if at == other { line.at } else { at }
   claim after(tangle, move).size() == tangle.size()
@@ -180,7 +180,7 @@ pub proof fn a_roll_takes_the_edge_line_around(
     at - 1
   }
 
-  claim refusal(tangle, move) is none
+  claim is_allowed(tangle, move)
   claim after(tangle, move).size() == tangle.size()
   claim after(tangle, move).corner_on(line.axis, at, across)
     == tangle.corner_on(line.axis, was, across)
@@ -202,7 +202,7 @@ spec fn corners_in_pair(tangle: Grid, axis: Axis, at: Int, first: Int) -> Int {
 // A line can be shrunk when it's part of a kink, and at no other time.
 pub proof fn only_kinks_shrink(tangle: Grid, line: Line) {
   require line.at < tangle.size()
-  claim (refusal(tangle, Move { line, action: :shrink }) is none)
+  claim is_allowed(tangle, Move { line, action: :shrink })
     == any first in 0..tangle.size() { is_kink(tangle, line, first) }
 
   prove is_kink(tangle, line, tangle.run(line).low) == tangle.has_kink(line)
@@ -238,7 +238,7 @@ pub proof fn shrink_refusals_say_why(tangle: Grid, line: Line) {
 pub proof fn a_shrink_merges_the_legs(tangle: Grid, line: Line, at: Size, across: Size) {
   spec move = Move { line, action: :shrink }
 
-  require line.at < tangle.size(), refusal(tangle, move) is none
+  require is_allowed(tangle, move)
 
   spec merged = tangle.run(line).low
   spec was = if at < line.at { at } else { at + 1 }
@@ -250,36 +250,40 @@ pub proof fn a_shrink_merges_the_legs(tangle: Grid, line: Line, at: Size, across
 }
 
 // A push can always be pushed back, which gives the same grid again.
-pub proof fn pushes_can_be_reversed(tangle: Grid, line: Line, direction: Direction) {
-  require line.at < tangle.size(), refusal(tangle, Move { line, action: :push(direction) }) is none
+pub proof fn pushes_can_be_reversed(tangle: Grid, push: Move) {
+  require push.action is :push(_), is_allowed(tangle, push)
 
-  spec pushed = after(tangle, Move { line, action: :push(direction) })
-  spec back = push_back(line, direction, tangle.size())
-  claim refusal(pushed, back) is none
+  spec pushed = after(tangle, push)
+  spec back = push_back(push, tangle.size())
+  claim is_allowed(pushed, back)
   claim after(pushed, back) == tangle
+
+  if push.action is :push(direction) and is_roll(push.line, direction, tangle.size()) {
+    prove after(pushed, back) == tangle by { cases push.line.axis }
+  } else {
+    prove after(pushed, back) == tangle by { cases push.line.axis }
+  }
 }
 
 // The move that reverses a push.
-pub fn push_back(line: Line, direction: Direction, size: Size) -> Move {
-  require line.at < size
+pub fn push_back(push: Move, size: Size) -> Move {
+  require push.line.at < size
+  proved require push.action is :push(_)
+  claim never panics
 
-  Move { line: landing(line, direction, size), action: :push(direction.opposite) }
-}
-
-pub spec fn may_push(tangle: Grid, line: Line, direction: Direction) -> Bool {
-  line.at < tangle.size() and refusal(tangle, Move { line, action: :push(direction) }) is none
+  :push(direction) = push.action else panic("a shrink can't be pushed back")
+  Move { line: landing(push.line, direction, size), action: :push(direction.opposite) }
 }
 
 // Each swap and roll that's allowed, once.
-pub fn allowed_pushes(tangle: Grid) -> List<(Line, Direction)> {
-  claim every each in result { may_push(tangle, each.0, each.1) }
+pub fn allowed_pushes(tangle: Grid) -> List<Move> {
+  claim every push in result { push.action is :push(_) and is_allowed(tangle, push) }
 
-  var pushes = List<(Line, Direction)>()
+  var pushes = List<Move>()
   for line in tangle.lines() {
-    if line.at == 0 { pushes.push((line, :back)) }
-    if refusal(tangle, Move { line, action: :push(:forward) }) is none {
-      pushes.push((line, :forward))
-    }
+    if line.at == 0 { pushes.push(Move { line, action: :push(:back) }) }
+    forward = Move { line, action: :push(:forward) }
+    if refusal(tangle, forward) is none { pushes.push(forward) }
   }
 
   pushes

@@ -44,7 +44,8 @@ test "every move agrees with the plain model" (size: SmallSize, seed: u32) {
   tangle = samples.shuffled(size, seed)
   for move in every_move(size) {
     match model.after(cells_of(tangle), move) {
-      some(cells) => expect after(tangle, move) == samples.from_cells(cells)
+      some(cells) =>
+        expect refusal(tangle, move) is none and after(tangle, move) == samples.from_cells(cells)
       none => expect refusal(tangle, move) is not none
     }
   }

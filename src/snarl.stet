@@ -96,8 +96,8 @@ fn Puzzle.with_buried_kink(self, edit rng: Rng) -> Puzzle {
     invariant current.tangle().size() == @tangle().size() + 1
       and current.solution.end() == @solution.end()
 
-    (line, direction) = current.choose_push(edit rng) else break
-    current.push(line, direction)
+    push = current.choose_push(edit rng) else break
+    current.add_push(push)
     if messiness(current.tangle()) > messiness(best.tangle()) { best = copy current }
   }
 
@@ -120,45 +120,37 @@ fn Puzzle.add_kink(edit self, edit rng: Rng) {
   @solution.begin_at(tangle.kinked(corner, new_row, lean), shrink)
 }
 
-fn Puzzle.push(edit self, line: Line, direction: Direction) {
-  require line.at < @tangle().size()
-  require moves.refusal(@tangle(), Move { line, action: :push(direction) }) is none
+fn Puzzle.add_push(edit self, push: Move) {
+  proved require push.action is :push(_), moves.is_allowed(@tangle(), push)
   proved require not @solution.moves.is_empty()
   claim @tangle().size() == (old self).tangle().size() and not @solution.moves.is_empty()
   claim @solution.end() == (old self).solution.end()
 
   tangle = copy @tangle()
-  proof loops.pushes_keep_a_spare_corner(tangle, line, direction)
-  proof moves.pushes_can_be_reversed(tangle, line, direction)
-  @solution.begin_at(
-    pushed(tangle, line, direction),
-    moves.push_back(line, direction, tangle.size()),
-  )
+  proof loops.pushes_keep_a_spare_corner(tangle, push)
+  proof moves.pushes_can_be_reversed(tangle, push)
+  @solution.begin_at(moves.after(tangle, push), moves.push_back(push, tangle.size()))
 }
 
 // Returns none if every push leads to a grid that the snarl has already been through.
-fn Puzzle.choose_push(self, edit rng: Rng) -> (Line, Direction)? {
-  claim if result is some((line, direction)) { moves.may_push(@tangle(), line, direction) }
+fn Puzzle.choose_push(self, edit rng: Rng) -> Move? {
+  claim if result is some(push) {
+    push.action is :push(_) and moves.is_allowed(@tangle(), push)
+  }
 
   var pushes = moves.allowed_pushes(@tangle())
   rng.shuffle(edit pushes)
-  var choices = List<(Line, Direction)>()
-  for (line, direction) in pushes {
-    invariant every each in choices { moves.may_push(@tangle(), each.0, each.1) }
+  var choices = List<Move>()
+  for push in pushes {
+    invariant every each in choices {
+      each.action is :push(_) and moves.is_allowed(@tangle(), each)
+    }
 
     if choices.size == pushes_to_compare { break }
-    if not @solution.positions.has(pushed(@tangle(), line, direction)) {
-      choices.push((line, direction))
-    }
+    if not @solution.positions.has(moves.after(@tangle(), push)) { choices.push(push) }
   }
 
-  choices.max_by(((line, direction)) => messiness(pushed(@tangle(), line, direction)))
-}
-
-fn pushed(tangle: Grid, line: Line, direction: Direction) -> Grid {
-  proved require moves.may_push(tangle, line, direction)
-
-  moves.after(tangle, Move { line, action: :push(direction) })
+  choices.max_by(push => messiness(moves.after(@tangle(), push)))
 }
 
 fn messiness(tangle: Grid) -> Int {
@@ -170,8 +162,8 @@ fn messiness(tangle: Grid) -> Int {
 fn tightness(tangle: Grid) -> Int {
   core = without_slack(tangle)
   var smallest = core.size()
-  for (line, direction) in moves.allowed_pushes(core) {
-    smallest = min(smallest, without_slack(pushed(core, line, direction)).size())
+  for push in moves.allowed_pushes(core) {
+    smallest = min(smallest, without_slack(moves.after(core, push)).size())
   }
 
   core.size() + smallest

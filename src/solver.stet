@@ -70,9 +70,11 @@ fn next_beam(beam: [Attempt], edit seen: Set<Grid>) -> List<Attempt> {
 
 // Every kink has a row, so the columns needn't be shrunk as well.
 fn allowed_moves(tangle: Grid) -> List<Move> {
+  claim every move in result { moves.is_allowed(tangle, move) }
+
   rows = List.filled_by(tangle.size(), at => Line { axis: :row, at })
   rows.filter(line => tangle.has_kink(line)).map(line => Move { line, action: :shrink })
-    + moves.allowed_pushes(tangle).map(((line, way)) => Move { line, action: :push(way) })
+    + moves.allowed_pushes(tangle)
 }
 
 // A guess at how much is left to do. Shortening the yarn eases a snarl, and also draws plain loops

@@ -8,10 +8,8 @@ pub type Trail { pub readonly positions: List<Grid>, pub readonly moves: List<Mo
   claim every i in 0..@moves.size { leads_to(@positions[i], @moves[i], @positions[i + 1]) }
 
 // Whether the move is allowed in `before`, and turns it into `next`.
-pub fn leads_to(before: Grid, move: Move, next: Grid) -> Bool {
-  move.line.at < before.size()
-    and moves.refusal(before, move) is none
-    and moves.after(before, move) == next
+pub spec fn leads_to(before: Grid, move: Move, next: Grid) -> Bool {
+  moves.is_allowed(before, move) and moves.after(before, move) == next
 }
 
 pub fn Trail.new(take start: Grid) -> Trail { Trail { positions: [start], moves: [] } }
@@ -23,7 +21,7 @@ pub fn Trail.end(self) -> read Grid { @positions[@moves.size] }
 // Makes the move, or fails with the reason why it isn't allowed.
 pub fn Trail.play(edit self, move: Move) {
   require move.line.at < @end().size()
-  claim fails == (moves.refusal((old self).end(), move) is not none)
+  claim fails == not moves.is_allowed((old self).end(), move)
   claim if fails { self == old self }
   claim if succeeds {
     @moves == old @moves + [move] and @positions[..@moves.size] == old @positions

@@ -3,8 +3,7 @@ import random
 import ./model
 import ./moves { Action, Move }
 import ./player { Player, escape, has_score, message, right }
-import ./samples { linked_rings, row }
-import ./trail
+import ./samples { cells_of, linked_rings, row }
 
 test "a hint clears a refusal, and asking again after the rules is free and makes no move" {
   var player = Player(:stray_twist, 24)
@@ -52,10 +51,10 @@ test "the hinted move counts down when it's made from the other line of its swap
     before = copy player.state.game.tangle()
     _ = player.press("h")
     hinted = player.state.game.trail.moves.last() else panic("h made no move")
-    next = copy player.state.game.tangle()
+    next = cells_of(player.state.game.tangle())
     twins = before.lines()
       .flat_map(line => [Action.shrink, :push(:back)].map(action => Move { line, action }))
-      .filter(move => move != hinted and trail.leads_to(before, move, next))
+      .filter(move => move != hinted and model.after(cells_of(before), move) == next)
     _ = player.press("u")
     player.make(twins.last() else hinted)
   }

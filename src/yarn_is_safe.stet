@@ -10,9 +10,9 @@ pub proof fn a_swap_lifts_one_run_clear(
   direction: Direction,
   other: Line,
 ) {
-  require line.at < tangle.size(), other.at < tangle.size(), other.axis == line.axis
+  require other.at < tangle.size(), other.axis == line.axis
   require other.at == if direction is :back { line.at - 1 } else { line.at + 1 }
-  require refusal(tangle, Move { line, action: :push(direction) }) is none
+  require is_allowed(tangle, Move { line, action: :push(direction) })
   claim is_clear_of(tangle, line, other) or is_clear_of(tangle, other, line)
 }
 
@@ -27,7 +27,7 @@ spec fn is_clear_of(tangle: Grid, lifted: Line, other: Line) -> Bool {
 pub proof fn moves_keep_loops_whole(tangle: Grid, move: Move, tags: [Bool], tags_after: [Bool]) {
   spec line = move.line
 
-  require line.at < tangle.size(), refusal(tangle, move) is none
+  require is_allowed(tangle, move)
   require tags.size == tangle.size(), tags_after.size == after(tangle, move).size()
   require every at, tag in tags_after { tag == tags[came_from(move, tangle.size(), at)] }
 
@@ -59,7 +59,7 @@ pub proof fn moves_keep_loops_whole(tangle: Grid, move: Move, tags: [Bool], tags
 proof fn legs_keep_their_ends(tangle: Grid, move: Move, at: Size) {
   spec line = move.line
 
-  require line.at < tangle.size(), refusal(tangle, move) is none, at < after(tangle, move).size()
+  require is_allowed(tangle, move), at < after(tangle, move).size()
 
   spec run = runs_across(after(tangle, move), line.axis)[at]
   spec was = runs_across(tangle, line.axis)[leg_before(tangle, move, at)]
