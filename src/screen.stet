@@ -42,6 +42,8 @@ pub data Scene {
 
 // Returns whether there was room for the grid.
 pub fn draw(state: App, scene: Scene) -> Bool {
+  claim if result { draw_grid called }
+
   var is_grid_shown = false
   ui.with_size((columns, rows) => {
     if columns >= min_columns_for_sidebar {

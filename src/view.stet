@@ -5,23 +5,16 @@ import ./app { App, Mode, Request }
 import ./board { Marks }
 import ./game { Game }
 import ./grid { Axis, Direction }
+import ./keys
 import ./replay { Replay }
 import ./screen { Message, Scene }
 import ./snarl { Level }
 import ./wording
 
-// Up and down are for rows, and left and right are for columns.
-table Heading | arrow: Key | letter: Char | axis: Axis | direction: Direction {
-  up          | :up        | 'w'          | :row       | :back
-  down        | :down      | 's'          | :row       | :forward
-  left        | :left      | 'a'          | :column    | :back
-  right       | :right     | 'd'          | :column    | :forward
-}
-
 const playing_keys: List<(Text, Text)> = [
   ("↑ ↓", "select a row"),
   ("← →", "or a column"),
-  ("w a s d", "push it"),
+  (wording.push_letters, "push it"),
   ("Space", "shrink a kink"),
   ("Tab", "next kink"),
   ("u", "undo"),
@@ -94,6 +87,7 @@ pub fn show(edit state: App) {
 }
 
 fn handle_game(edit state: App, is_grid_shown: Bool) {
+  claim is_grid_shown or App.with_new_puzzle called or state.game == old state.game
   claim if (old state.game).is_solved() { Game.push never called and Game.shrink never called }
 
   // `p` shows the player's own moves, once they've finished. Only `g` gives the solution away.
@@ -147,10 +141,13 @@ fn handle_hints(edit state: App) {
 }
 
 fn handle_moves(edit playing: Game) {
-  for heading in Heading.all {
-    if ui.is_pressed(heading.arrow) { playing.select(heading.axis, heading.direction) }
-    if ui.is_pressed(:char(heading.letter)) or ui.is_pressed(heading.arrow, mods: :shift) {
-      playing.push(heading.axis, heading.direction)
+  for axis in Axis.all {
+    for direction in Direction.all {
+      arrow = keys.arrow(axis, direction)
+      if ui.is_pressed(arrow) { playing.select(axis, direction) }
+      if ui.is_pressed(:char(keys.letter(axis, direction))) or ui.is_pressed(arrow, mods: :shift) {
+        playing.push(axis, direction)
+      }
     }
   }
 

@@ -3,8 +3,13 @@ import ./board
 import ./game { Game, Help, Notice }
 import ./grid { Axis, Cell, Line }
 import ./guide { Hint }
-import ./moves { Action, Move, Refusal }
+import ./keys
+import ./moves { Move, Refusal }
 import ./replay { Replay }
+
+// The letters that push, as they lie on the keyboard: up, left, down and right.
+pub const push_letters: Text = "{keys.letter(:row, :back)} {keys.letter(:column, :back)} "
+  + "{keys.letter(:row, :forward)} {keys.letter(:column, :forward)}"
 
 // A paragraph of the rules. Its text wraps to fit the screen, and its pictures don't.
 pub data Rule { name: Text, text: Text, pictures: List<Text> = [] }
@@ -20,8 +25,8 @@ pub const rules: List<Rule> = [
   },
   Rule {
     name: "SWAP",
-    text: "Select a run with the arrows, and push it past its neighbor with w a s d, or Shift and "
-      + "an arrow. Their spans have to be separate, or one strictly inside the other:",
+    text: "Select a run with the arrows, and push it past its neighbor with {push_letters}, or "
+      + "Shift and an arrow. Their spans have to be separate, or one strictly inside the other:",
     pictures: [
       """
         ╭──╮
@@ -70,12 +75,23 @@ fn cell_name(cell: Cell) -> Text {
     + board.label(Line { axis: :row, at: cell.row })
 }
 
+// Such as "w or s".
+fn letters_for(axis: Axis) -> Text {
+  "{keys.letter(axis, :back)} or {keys.letter(axis, :forward)}"
+}
+
+fn key_for(move: Move) -> Text {
+  :push(direction) = move.action else return "Space"
+  "{keys.letter(move.line.axis, direction)}"
+}
+
 pub fn notice(shown: Notice, playing: Game) -> Text {
   match shown {
     :refused(reason) => refusal(reason)
     :pushed_lengthwise => match playing.selected.axis {
-      :row => "A row moves up or down, with w or s. To select a column, press ← or →."
-      :column => "A column moves sideways, with a or d. To select a row, press ↑ or ↓."
+      :row => "A row moves up or down, with {letters_for(:row)}. To select a column, press ← or →."
+      :column =>
+        "A column moves sideways, with {letters_for(:column)}. To select a row, press ↑ or ↓."
     }
     :no_kinks_yet => "There are no kinks yet. Push lines until two short runs meet at a corner."
     :no_kinks_left => "No kinks are left. Push the loops apart until each is outside the others."
@@ -88,16 +104,7 @@ pub fn notice(shown: Notice, playing: Game) -> Text {
 
 fn advice(given: Hint, size: Size) -> Text {
   :take_step(step) = given else return "undo (u)."
-  key = key_for(step.move.line.axis, step.move.action)
-  "{describe(step.move, size)} ({key}). {step.to_go.with_noun("move", "moves")} to go."
-}
-
-table key_for(axis: Axis, action: Action) -> Str {
-  :row    | :push(:back)    => "w"
-  :row    | :push(:forward) => "s"
-  :column | :push(:back)    => "a"
-  :column | :push(:forward) => "d"
-  _       | :shrink         => "Space"
+  "{describe(step.move, size)} ({key_for(step.move)}). {step.to_go.with_noun("move", "moves")} to go."
 }
 
 fn refusal(reason: Refusal) -> Text {
@@ -121,9 +128,8 @@ fn refusal(reason: Refusal) -> Text {
 // What the player can do with the selected line.
 pub fn prompt(playing: Game) -> Text {
   line = playing.selected
-  keys = if line.axis is :row { "w or s" } else { "a or d" }
   kink = if playing.tangle().has_kink(line) { ", or shrink its kink with Space" } else { "" }
-  "Push {line_name(line)} with {keys}{kink}.\n{welcome(playing)}".trim_end()
+  "Push {line_name(line)} with {letters_for(line.axis)}{kink}.\n{welcome(playing)}".trim_end()
 }
 
 // It's empty once a move has been made.
