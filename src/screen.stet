@@ -4,8 +4,7 @@ import extra/tui { Run, Style }
 import ./app { App }
 import ./board { Marks, Spacing }
 import ./grid { Grid }
-import ./loops
-import ./wording
+import ./wording { Entry }
 
 const sidebar_width = 27
 
@@ -17,9 +16,6 @@ const min_rows_for_separators = 26
 
 const rules_width = 80
 const picture_gap = 5
-
-// This is as long as a title can be in 40 columns.
-const rules_title = "How to play (Esc closes, ↑ ↓ scroll)"
 
 // The columns that the rules' frame, padding and scrollbar take up.
 const rules_border = 5
@@ -36,8 +32,7 @@ pub data Scene {
   message: Message,
   // What's said instead while the grid doesn't fit.
   message_without_grid: Message,
-  // Each is a key's name and what it does.
-  keys: List<(Text, Text)>,
+  keys: List<Entry>,
 }
 
 // Returns whether there was room for the grid.
@@ -52,8 +47,7 @@ pub fn draw(state: App, scene: Scene) -> Bool {
         sidebar(state, scene, has_separators: rows >= min_rows_for_separators)
       })
     } else {
-      moves = scene.move_count.with_noun("move", "moves")
-      ui.label("{state.level.title}, {moves} (par {state.par})", style: bold)
+      ui.label(wording.top_line(state, scene.move_count), style: bold)
       is_grid_shown = yarn(state, scene)
     }
 
@@ -72,7 +66,7 @@ fn yarn(state: App, scene: Scene) -> Bool {
       draw_grid(scene, spacing)
       is_shown = true
     } else {
-      ui.text("This puzzle needs a larger terminal. Any puzzle fits in 80 by 24.")
+      ui.text(wording.needs_more_room)
     }
   })
 
@@ -87,16 +81,14 @@ fn draw_grid(scene: Scene, spacing: Spacing) {
 }
 
 fn sidebar(state: App, scene: Scene, has_separators: Bool) {
-  size = scene.tangle.size()
-  ui.panel("Loosen the Skein", width: :fixed(sidebar_width), padding: (1, 0), () => {
+  ui.panel(wording.title, width: :fixed(sidebar_width), padding: (1, 0), () => {
     ui.label(state.level.title, style: bold)
-    ui.label("Level {Int(state.level) + 1}, no. {state.number}", style: faint)
+    ui.label(wording.puzzle_name(state), style: faint)
     if has_separators { ui.separator() }
-    entry("Loops", faint, "{state.level.loops}")
-    entry("Grid", faint, "{size} → {2 * state.level.loops}")
-    entry("Crossings", faint, "{loops.crossing_count(scene.tangle)}")
-    entry("Moves", faint, "{scene.move_count} (par {state.par})")
-    entry("Hints", faint, "{state.game.help.hint_count}")
+    for (name, value) in wording.score(state, scene.tangle, scene.move_count) {
+      entry(name, faint, value)
+    }
+
     if has_separators { ui.separator() }
     for (key, purpose) in scene.keys { entry(key, bold, purpose) }
   })
@@ -111,7 +103,7 @@ pub fn draw_rules(handle_keys: fn()) {
   // The width is measured out here, since scrolling squeezes a `with_size` to one row.
   ui.with_size(height: :fixed(0), (columns, _) => {
     width = min(columns, rules_width)
-    ui.dialog("rules", rules_title, width: :fixed(width), () => {
+    ui.dialog("rules", wording.rules_title, width: :fixed(width), () => {
       // A dialog can scroll by itself, but not by a row. This takes Page Up and Page Down.
       ui.scroll("page", takes_focus: false, height: :fit, () => rules_page(width - rules_border))
       if ui.is_pressed(:up) { ui.scroll_by("page", -1) }

@@ -11,39 +11,6 @@ import ./screen { Message, Scene }
 import ./snarl { Level }
 import ./wording
 
-const playing_keys: List<(Text, Text)> = [
-  ("↑ ↓", "select a row"),
-  ("← →", "or a column"),
-  (wording.push_letters, "push it"),
-  ("Space", "shrink a kink"),
-  ("Tab", "next kink"),
-  ("u", "undo"),
-  ("r", "start over"),
-  ("t h", "tip, hint"),
-  ("g", "show solution"),
-  ("n", "new puzzle"),
-  ("1 to {Level.all.size}", "change level"),
-  ("?", "rules"),
-  ("q", "quit"),
-]
-
-const solved_keys: List<(Text, Text)> = [
-  ("Enter", "next level"),
-  ("p", "replay it"),
-  ("u", "undo"),
-  ("r", "start over"),
-  ("n", "new puzzle"),
-  ("1 to {Level.all.size}", "change level"),
-  ("q", "quit"),
-]
-
-const replay_keys: List<(Text, Text)> = [
-  ("Space", "play or pause"),
-  ("← →", "step"),
-  ("Esc", "back"),
-  ("q", "quit"),
-]
-
 const time_per_move = 700ms
 
 // This runs again after every key or timer, so change the state only inside a handler, such as
@@ -193,16 +160,13 @@ fn confirmation_dialog(edit state: App, request: Request) {
     state.game == old state.game and state.has_quit == old state.has_quit
   }
 
-  title = match request {
-    :restart => "Start over?"
-    :deal(_) => "Leave this puzzle?"
-    :quit => "Quit?"
-  }
+  ui.dialog("confirm", wording.question(request), () => {
+    ui.text(wording.warning)
+    if ui.is_pressed(:char('y'), help: wording.yes) { state.grant(request) }
+    if ui.is_pressed(:char('n'), help: wording.no) or ui.is_pressed(:escape) {
+      state.mode = :playing
+    }
 
-  ui.dialog("confirm", title, () => {
-    ui.text("The moves that you've made will be lost.")
-    if ui.is_pressed(:char('y'), help: "yes") { state.grant(request) }
-    if ui.is_pressed(:char('n'), help: "no") or ui.is_pressed(:escape) { state.mode = :playing }
     ui.key_help()
   })
 }
@@ -242,7 +206,7 @@ fn playing_scene(playing: Game) -> Scene {
     move_count: playing.trail.moves.size,
     message: Message { text: wording.prompt(playing) },
     message_without_grid: Message { text: wording.welcome(playing) },
-    keys: playing_keys,
+    keys: wording.playing_keys,
   }
 
   if playing.notice is some(notice) {
@@ -262,7 +226,7 @@ fn solved_scene(solved: Game, par: Size) -> Scene {
     move_count: solved.trail.moves.size,
     message: finish,
     message_without_grid: finish,
-    keys: solved_keys,
+    keys: wording.solved_keys,
   }
 }
 
@@ -276,6 +240,6 @@ fn replay_scene(shown: Replay) -> Scene {
     move_count: shown.done,
     message: caption,
     message_without_grid: caption,
-    keys: replay_keys,
+    keys: wording.replay_keys,
   }
 }

@@ -1,15 +1,21 @@
-// What the program says about the rules and the moves.
+// Everything that the screen says: the rules, the sidebar, the questions and the messages.
+import ./app { App, Request }
 import ./board
 import ./game { Game, Help, Notice }
-import ./grid { Axis, Cell, Line }
+import ./grid { Axis, Cell, Grid, Line }
 import ./guide { Hint }
 import ./keys
+import ./loops
 import ./moves { Move, Refusal }
 import ./replay { Replay }
+import ./snarl { Level }
 
 // The letters that push, as they lie on the keyboard: up, left, down and right.
-pub const push_letters: Text = "{keys.letter(:row, :back)} {keys.letter(:column, :back)} "
+const push_letters: Text = "{keys.letter(:row, :back)} {keys.letter(:column, :back)} "
   + "{keys.letter(:row, :forward)} {keys.letter(:column, :forward)}"
+
+// This is as long as a title can be in 40 columns.
+pub const rules_title = "How to play (Esc closes, ↑ ↓ scroll)"
 
 // A paragraph of the rules. Its text wraps to fit the screen, and its pictures don't.
 pub data Rule { name: Text, text: Text, pictures: List<Text> = [] }
@@ -65,6 +71,75 @@ pub const rules: List<Rule> = [
       + "→ step, and Esc goes back. Par is the number of moves that the hints take from the deal.",
   },
 ]
+
+pub const title = "Loosen the Skein"
+
+// A row of the sidebar: a key and what it does, or a part of the score and its value.
+pub type Entry = (Text, Text)
+
+pub const playing_keys: List<Entry> = [
+  ("↑ ↓", "select a row"),
+  ("← →", "or a column"),
+  (push_letters, "push it"),
+  ("Space", "shrink a kink"),
+  ("Tab", "next kink"),
+  ("u", "undo"),
+  ("r", "start over"),
+  ("t h", "tip, hint"),
+  ("g", "show solution"),
+  ("n", "new puzzle"),
+  ("1 to {Level.all.size}", "change level"),
+  ("?", "rules"),
+  ("q", "quit"),
+]
+
+pub const solved_keys: List<Entry> = [
+  ("Enter", "next level"),
+  ("p", "replay it"),
+  ("u", "undo"),
+  ("r", "start over"),
+  ("n", "new puzzle"),
+  ("1 to {Level.all.size}", "change level"),
+  ("q", "quit"),
+]
+
+pub const replay_keys: List<Entry> = [
+  ("Space", "play or pause"),
+  ("← →", "step"),
+  ("Esc", "back"),
+  ("q", "quit"),
+]
+
+pub fn puzzle_name(state: App) -> Text { "Level {Int(state.level) + 1}, no. {state.number}" }
+
+// The grid and the count of moves are those on the screen, which may be a replay's.
+pub fn score(state: App, tangle: Grid, move_count: Size) -> List<Entry> {
+  [
+    ("Loops", "{state.level.loops}"),
+    ("Grid", "{tangle.size()} → {2 * state.level.loops}"),
+    ("Crossings", "{loops.crossing_count(tangle)}"),
+    ("Moves", "{move_count} (par {state.par})"),
+    ("Hints", "{state.game.help.hint_count}"),
+  ]
+}
+
+// It takes the sidebar's place in a narrow terminal.
+pub fn top_line(state: App, move_count: Size) -> Text {
+  "{state.level.title}, {move_count.with_noun("move", "moves")} (par {state.par})"
+}
+
+pub const needs_more_room = "This puzzle needs a larger terminal. Any puzzle fits in 80 by 24."
+
+pub table question(request: Request) -> Str {
+  :restart => "Start over?"
+  :deal(_) => "Leave this puzzle?"
+  :quit    => "Quit?"
+}
+
+// These go under any of the questions.
+pub const warning = "The moves that you've made will be lost."
+pub const yes = "yes"
+pub const no = "no"
 
 // Such as "row 3" or "column C".
 fn line_name(line: Line) -> Text { "{line.axis.name} {board.label(line)}" }
