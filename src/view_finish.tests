@@ -19,6 +19,15 @@ test "each level fits in 80 by 24, and can be solved from the keyboard" {
     .contains("Loose at last, in {solution.size} moves (par {player.state.par}), with no help!")
 }
 
+test "the first game in README.md goes as it says" {
+  var player = Player(:stray_twist, 24)
+  expect player.press("").contains(" 1  ┍━━━━━━━━━━━┑     ·     ·")
+  expect player.press("{down}s").contains(" 4  ·     │     ╰─────◆     │")
+  expect message(player.press("\t ".repeat(3)))
+    .starts_with("Loose at last, in 4 moves (par 4), with no help!")
+  expect player.press("\r").contains("Level 2, ")
+}
+
 test "a solved puzzle stays solved until a move is undone" {
   var player = Player.with_grid("aa. .aa a.a")
   expect player.press("{up}\t").contains("shrink its kink with Space")
