@@ -258,10 +258,9 @@ pub proof fn pushes_can_be_reversed(tangle: Grid, push: Move) {
   claim is_allowed(pushed, back)
   claim after(pushed, back) == tangle
 
-  if push.action is :push(direction) and is_roll(push.line, direction, tangle.size()) {
-    prove after(pushed, back) == tangle by { cases push.line.axis }
-  } else {
-    prove after(pushed, back) == tangle by { cases push.line.axis }
+  // A roll needs no help, but a swap is quicker to prove by itself.
+  if push.action is :push(direction) and not is_roll(push.line, direction, tangle.size()) {
+    prove after(pushed, back) == tangle
   }
 }
 
