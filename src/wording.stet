@@ -179,7 +179,8 @@ pub fn notice(shown: Notice, playing: Game) -> Text {
 
 fn advice(given: Hint, size: Size) -> Text {
   :take_step(step) = given else return "undo (u)."
-  "{describe(step.move, size)} ({key_for(step.move)}). {step.to_go.with_noun("move", "moves")} to go."
+  key = key_for(step.move)
+  "{describe(step.move, size)} ({key}). {step.to_go.with_noun("move", "moves")} to go."
 }
 
 fn refusal(reason: Refusal) -> Text {
