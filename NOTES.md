@@ -36,7 +36,7 @@
 ### Help
 - A hint names the move, its key and the moves to go. A tip names only the line: "Tip: try row 2."
   Each selects that line, and takes the place of any refusal, hint or tip. It stays for as long as a
-  refusal would, and asking for a tip again shows the same one.
+  refusal would, and asking for a tip again shows the same one. `g` leaves the selection alone.
 - `h` and `t` do nothing on a finished puzzle, in a replay, on the rules page or in a question.
 - A second `h` follows the hint only if no other key came between, even `t` or one that does nothing.
   A key that's pressed while the grid is out of sight doesn't come between them.
@@ -64,8 +64,9 @@
 - Below 72 columns the sidebar is hidden, and the puzzle's number and the count of hints with it.
   The top line then has the moves and the par. Below 26 rows the sidebar has no dividing lines, so
   that it can name every key. A message is cut off after two rows.
-- A grid is out of sight if it doesn't fit at the size that it was dealt, even once it has shrunk.
-  The keys that need it are the arrows, the pushes, Space, Tab, `u`, Backspace, `r`, `t`, `h` and `g`.
+- The grid spreads out to suit the terminal. If it doesn't fit at the size that it was dealt, even
+  once it has shrunk, a message takes its place. The only keys that then stop working are the game's
+  arrows, pushes, Space, Tab, `u`, Backspace, `r`, `t`, `h` and `g`.
 - Advice on what to push, a hint, a tip and a refusal go out of sight with the grid, and come back
   with it. The finish, a replay's caption and the offer of the rules show without it.
 - Esc, Enter, Space, `?` and `q` each close the rules, which always open at the top. They wrap to the

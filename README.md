@@ -92,9 +92,9 @@ These are proved of the game's actions, such as a push, an undo or a tip, for ev
 - **Kinks.** The search for a kink finds one whenever there is one. You're advised to make one only
   while some loop has more than four corners.
 - **Hints.** A hinted move is allowed, and following such hints finishes the puzzle in just the moves
-  promised. Those are the moves that watching the solution shows, and a tip names the line that the
-  hint then moves. Par is their number from the deal, and is never more than it would take to undo
-  the snarl the way that it was made.
+  promised. Those are the moves that watching the solution shows, and until you start over, a tip
+  names the line that the hint on that grid moves. Par is never more than it would take to undo the
+  snarl the way that it was made.
 - **Help.** Showing a tip, a hint or the solution leaves your grid and your moves alone. Any help
   before the finish is remembered until you start over or leave the puzzle, and a hint is counted once
   until the grid changes.
@@ -113,7 +113,8 @@ runs of one step doesn't make a puzzle's loops plain.
   tests play every level beside a plain model of the program, and compare the two after each key.
 - A puzzle starts with a crossing. Numbers 0 to 19 of the eight levels deal the grids that they always
   have, and their pars total 4,000 at most.
-- A deal, a tip, a hint and `g` each take under a second.
+- A deal, a tip, a hint and `g` each take under a second on the last level. So does each of 30 deals
+  in a row on the first, which has the most repeats to pass over.
 - The options work, and the terminal is put back at the end.
 
 Any index or sum that the compiler can't prove safe is checked as the program runs.
